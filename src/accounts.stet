@@ -1,0 +1,71 @@
+// Analysts sign up with a name and a password, and stay signed in from one day to the next.
+import error
+import json { Json }
+import server/account
+import server/auth
+import server/db
+import server/http { Anyone, Request, Response }
+import server/rate
+import server/session
+import server/verbs { Verbs }
+import ./access
+
+pub fn add_routes(edit router: http.Router<Text>) {
+  // Hashing is slow, so a rush of calls waits its turn.
+  router.with(http.Options { time_limit: 60s, cancel_on_disconnect: true }, group => {
+    group.write("POST /accounts", sign_up)
+  })
+}
+
+// The library's idle timeout of 12 hours would sign everyone out overnight.
+const session_rules = session.Rules {
+  lifetime: 24h * 30,
+  idle_timeout: 24h * 7,
+  token_transport: :bearer,
+}
+
+pub fn identify(request: http.SignInRequest) -> auth.SignIn<Text> {
+  session.identify(request, session_rules, name => {
+    hash = access.password_hash(name) else return session.Account<Text>.unknown
+    session.Account<Text>.found(session.Stamp { hash }, name, 0)
+  })
+}
+
+// A name goes in paths, and is all that a lead knows a colleague by, so it's kept to plain ASCII.
+fn is_plain_name(name: Str) -> Bool {
+  name.size <= 64
+    and name.get(0) is some('a'..='z')
+    and name.bytes.all(c => c is 'a'..='z' | '0'..='9' | '.' | '_' | '-')
+}
+
+expect is_plain_name("ann.lee-2")
+expect not is_plain_name(each("", "..", "Ann", "ann lee", "tenant:1", "änn"))
+
+data Login is Json { name: Text, password: account.Password }
+
+type SignUps {}
+
+SignUps is http.Limit {
+  rate = rate.Rate { name: "sign_ups", n: 100, per: 1h, burst: 100 }
+}
+
+fn sign_up(_: Anyone<SignUps>, request: Request, login: Login) -> Response {
+  name = login.name.lower_ascii()
+  error.check(
+    is_plain_name(name),
+    "a name begins with a letter, and has up to 64 letters, digits, dots, dashes and underscores",
+  )
+
+  rules = account.PasswordRules {}
+  user = account.sign_up_with_rules(request, name, login.password, rules, add_account)
+  session.begin(request, user, session_rules, http.empty(201))
+}
+
+// The primary key refuses a name that's taken.
+fn add_account(name: Str, hash: Str) {
+  _ = db.execute(
+    "insert into {access.new_accounts()} (name, password_hash) values ({name}, {hash})"
+  ) catch error.Error { cause: :duplicate(_), .. } {
+    fail error.conflict("that name is taken", code: "name_taken")
+  }
+}

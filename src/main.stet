@@ -1,0 +1,46 @@
+// A service where analysts share Cooper-Jacob straight-line fits of pumping tests. Any number of
+// copies can share the database. database.stet has the tables, and access.stet says who may do
+// what. NOTES.md lists the rules that must always hold.
+
+import cores
+import settings
+import system
+import server/account
+import server/config
+import server/db { Db }
+import server/http
+import server/session
+import server/session_sql
+import ./accounts
+import ./database
+
+fn add_routes(edit router: http.Router<Text>) {
+  accounts.add_routes(edit router)
+  router.health("/healthz", () => true)
+}
+
+// HOSTS lists the names that the server answers to, and DATABASE_URL names the database.
+fn main() {
+  system.private_file_modes()
+  host = settings.host("HOST") else "127.0.0.1"
+  port = settings.port("PORT") else 8080
+  http_config = http.Config { max_body: 65_536 }
+
+  // Check the settings first, since a migration can't be undone.
+  http_config.validate(host)
+  account.reserve_hash_memory()
+  session.bearer_only()
+
+  // Transactions behave as if they ran one at a time, across all copies of the server. So what a
+  // handler has checked is still true when it commits.
+  var opened = db.open_from_settings(db.all_serializable())
+  opened.migrate<database.Migrations>()
+
+  cores.each(config.core_count(port), _ => {
+    with Db = opened {
+      with session.Sessions = session_sql.in_db() {
+        http.serve(host, port, http_config, accounts.identify, http.json_errors, add_routes)
+      }
+    }
+  })
+}
