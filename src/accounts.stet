@@ -4,7 +4,7 @@ import json { Json }
 import server/account
 import server/auth
 import server/db
-import server/http { Anyone, Request, Response }
+import server/http { Anyone, NoLimit, Request, Response, SignedIn }
 import server/rate
 import server/session
 import server/verbs { Verbs }
@@ -14,7 +14,10 @@ pub fn add_routes(edit router: http.Router<Text>) {
   // Hashing is slow, so a rush of calls waits its turn.
   router.with(http.Options { time_limit: 60s, cancel_on_disconnect: true }, group => {
     group.write("POST /accounts", sign_up)
+    group.write("POST /session", sign_in)
   })
+
+  router.write("DELETE /session", sign_out)
 }
 
 // The library's idle timeout of 12 hours would sign everyone out overnight.
@@ -68,4 +71,17 @@ fn add_account(name: Str, hash: Str) {
   ) catch error.Error { cause: :duplicate(_), .. } {
     fail error.conflict("that name is taken", code: "name_taken")
   }
+}
+
+// The library slows down whoever guesses passwords, so this needs no limit of its own.
+fn sign_in(_: Anyone<NoLimit>, request: Request, login: Login) -> Response {
+  user = account.authenticate(request, login.name.lower_ascii(), login.password, name => {
+    some((name, try access.password_hash(name)))
+  })
+
+  session.begin(request, user, session_rules, http.empty(201))
+}
+
+fn sign_out(_: SignedIn<Text>, request: Request) -> Response {
+  session.end_current(request, session_rules, http.empty(204))
 }

@@ -3,7 +3,7 @@ import json
 import keys { FakeKeys }
 import tasks
 import server/db { Schema }
-import server/scenarios { Reply, TestClient, anonymous, as_user }
+import server/scenarios { Reply, TestClient, anonymous, as_user, day, kill, start, wait }
 import server/test_db
 
 with scenarios
@@ -33,5 +33,39 @@ test "a sign-up needs a plain name and a real password" {
     expect anonymous().post("/accounts", login("ann/lee")).status() == 400
     expect anonymous().post("/accounts", login("ann", "short")).status() == 400
     expect not anonymous().post("/accounts", login("ann")).text_at("token").is_empty()
+  })
+}
+
+fn sign_up(name: Str) -> TestClient {
+  as_user(name).with_login(anonymous().post("/accounts", login(name)))
+}
+
+test "signing in takes the right password, and signing out ends just that session" {
+  with_server(() => {
+    laptop = sign_up("ann")
+    expect anonymous().post("/session", login("ann", "not her password")).status() == 401
+    expect anonymous().post("/session", login("bo")).status() == 401
+
+    tablet = as_user("ann").with_login(anonymous().post("/session", login("Ann")))
+    expect tablet.delete("/session").status() == 204
+    expect tablet.delete("/session").status() == 401
+    expect laptop.delete("/session").status() == 204
+  })
+}
+
+// Time passes quickest while the server is off.
+fn restart_after(pause: Duration) {
+  kill()
+  wait(pause)
+  start([])
+}
+
+test "a session outlasts a long weekend, but not an idle week" {
+  with_server(() => {
+    (ann, bo) = (sign_up("ann"), sign_up("bo"))
+    restart_after(day * 4)
+    expect ann.delete("/session").status() == 204
+    restart_after(day * 4)
+    expect bo.delete("/session").status() == 401
   })
 }
