@@ -1,0 +1,35 @@
+// What was measured at an observation well. Every unit is SI. The ranges are far wider than any
+// real test needs, and keep a fit's arithmetic finite.
+import json { Json }
+
+pub type Seconds = F64 where 0.001 <= it <= 1e10
+
+// It's negative where the water stood above its starting level.
+pub type Drawdown = F64 where -1e4 <= it <= 1e4
+
+pub data Reading is Json { elapsed_s: Seconds, drawdown_m: Drawdown }
+
+// A well's readings in time order. They're numbered from 1 in that order.
+pub type Series { pub readonly readings: List<Reading> }
+  claim every i in 1..@readings.size { @readings[i - 1].elapsed_s < @readings[i].elapsed_s }
+
+pub Series is Json
+
+// Returns none if two readings have the same time, since they would have no order.
+pub fn Series.of(readings: [Reading]) -> Series? {
+  claim if result is some(series) { is_permutation(series.readings, readings) }
+
+  sorted = readings.sorted_by(reading => reading.elapsed_s)
+  for i in 1..sorted.size {
+    if sorted[i - 1].elapsed_s >= sorted[i].elapsed_s { return none }
+  }
+
+  Series { readings: sorted }
+}
+
+// A fit sees readings only as a Series, so the order that they came in can't change its line.
+pub proof fn order_is_ignored(a: [Reading], b: [Reading]) {
+  require is_permutation(a, b)
+
+  claim identical(Series.of(a), Series.of(b))
+}
