@@ -7,6 +7,9 @@ pub type Seconds = F64 where 0.001 <= it <= 1e10
 // It's negative where the water stood above its starting level.
 pub type Drawdown = F64 where -1e4 <= it <= 1e4
 
+pub type Metres = F64 where 0.001 <= it <= 1e6
+pub type PumpingRate = F64 where 1e-9 <= it <= 1e3
+
 pub data Reading is Json { elapsed_s: Seconds, drawdown_m: Drawdown }
 
 // A well's readings in time order. They're numbered from 1 in that order.
@@ -14,6 +17,9 @@ pub type Series { pub readonly readings: List<Reading> }
   claim every i in 1..@readings.size { @readings[i - 1].elapsed_s < @readings[i].elapsed_s }
 
 pub Series is Json
+
+// All that a fit is made from. The distance is from the pumped bore.
+pub data Measurements { pumping_rate_m3_s: PumpingRate, distance_m: Metres, series: Series }
 
 // Returns none if two readings have the same time, since they would have no order.
 pub fn Series.of(readings: [Reading]) -> Series? {
