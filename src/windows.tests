@@ -1,0 +1,74 @@
+import ./readings { Series }
+
+fn measured_at(elapsed: [F64], drawdown: fn(F64) -> F64) -> Measurements {
+  readings = elapsed.map(elapsed_s => Reading { elapsed_s, drawdown_m: drawdown(elapsed_s) })
+  series = Series.of(readings) else panic("a time is repeated")
+  Measurements { pumping_rate_m3_s: 0.01, distance_m: 50.0, series }
+}
+
+// These lie on a line with t0 = 10 s. Since u = 0.5625 t0 / t, it reaches 0.01 at 562.5 s.
+fn on_line(elapsed: [F64]) -> Measurements { measured_at(elapsed, t => 0.5 * (t / 10.0).log10()) }
+
+const times: List<F64> = [60.0, 120.0, 300.0, 562.0, 563.0, 1200.0, 3600.0]
+
+fn window(first_reading: Int, last_reading: Int) -> Window {
+  Window { first_reading, last_reading }
+}
+
+test "a window may start just after u falls to 0.01, and not just before" {
+  expect fit(on_line(times), window(5, 7)).t0_s.is_near(10.0, 1e-9)
+  expect fit(on_line(times), window(each(1..=4), 7)) fails Refusal.too_early(TooEarly {
+    earliest_kept: some(5),
+    ..,
+  })
+}
+
+test "if the whole window is too early, a later reading is named, or none" {
+  expect fit(on_line(times), window(1, 3)) fails Refusal.too_early(TooEarly {
+    earliest_kept: some(5),
+    ..,
+  })
+
+  expect fit(on_line(times[..4]), window(1, 3)) fails Refusal.too_early(TooEarly {
+    earliest_kept: none,
+    ..,
+  })
+}
+
+test "a window has at least three readings, in time order" {
+  expect fit(on_line(times), each(window(6, 7), window(7, 7), window(7, 5))) fails Refusal.too_short
+}
+
+test "a window refers only to readings that exist" {
+  outside = each(window(0, 7), window(5, 8), window(Int.min_value(), Int.max_value()))
+  expect fit(on_line(times), outside) fails Refusal.no_such_reading
+}
+
+expect fit(measured_at(times, t => 1.0 / t), window(5, 7)) fails Refusal.no_line
+
+test "only the window's own readings shape its line" {
+  bent = measured_at(times + [7200.0], t => if 563.0 <= t <= 3600.0 {
+    0.5 * (t / 10.0).log10()
+  } else {
+    9.0
+  })
+
+  expect fit(bent, window(5, 7)) == fit(on_line(times), window(5, 7))
+}
+
+// This judges by the time alone, and so shares no formula with the code.
+test "a noisy window is kept just if it starts after 56.25 times t0" (noise: [i8; 7]) {
+  measured = measured_at(times, t => {
+    0.5 * (t / 10.0).log10() + F64(noise[times.find(t) else panic("no such time")]) / 2000.0
+  })
+
+  chosen = window(each(1..=5), 7)
+  trial = trial_line(measured, chosen) else panic("the noise is too small to level the line")
+  late = times.find_where(t => t >= 56.25 * trial.t0_s).map(index => index + 1)
+
+  if late is some(number) and number <= chosen.first_reading {
+    expect fit(measured, chosen) == trial
+  } else {
+    expect fit(measured, chosen) fails Refusal.too_early(early) and early.earliest_kept == late
+  }
+}
