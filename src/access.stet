@@ -1,8 +1,14 @@
 // Who is calling, and which rows they may reach. A statement takes each table from one of these
 // functions, and the library adds the owner's condition, so a handler can't forget it.
 
+import json { Json }
 import sql { Row }
-import server/tables
+import server/db { Tx }
+import server/http { SignedIn }
+import server/owned
+import server/row_ids
+import server/tables { Admits, OfTenant }
+import server/verbs
 
 // ## Accounts
 // An analyst's name is their id.
@@ -22,3 +28,50 @@ pub fn password_hash(name: Str) -> Text? {
 }
 
 pub fn new_accounts() -> sql.WriteOnly<Accounts, sql.ToAdd> { Accounts.whole().any_owner_insert() }
+
+// ## Projects
+// Everything that a team shares belongs to one project.
+
+pub type Role = analyst | lead
+pub Role is Json
+pub Role is Row
+
+data Membership is Row { role: Role }
+type Memberships = tables.Seats<Membership>
+
+// A caller who belongs to the project in the path. Anyone else gets 404.
+pub check Member { project: owned.Tenant, pub readonly name: Text, role: Role }
+
+data InProject { project: Text }
+
+pub Member is verbs.Caller<Text> {
+  checks = ["member"]
+
+  fn admit(take by: SignedIn<Text>, given: InProject, edit tx: Tx) -> Member {
+    (project, membership) = Memberships.admit_in(edit tx, by.owner(), given.project)
+    Member { project, name: by.id, role: membership.role }
+  }
+}
+
+pub type Projects {}
+
+Projects is tables.OfTenant {
+  name = "project"
+  tenant_column = "id"
+}
+
+// This allows an `Id<Projects>`, which a change needs in order to reply with the row's text.
+pub Projects is row_ids.Table {
+  fn column() -> row_ids.Column { Projects.whole().ids_in("id") }
+}
+
+// Makes the caller the lead of a new project, and returns the table to add its row to.
+pub fn new_project(edit tx: Tx, caller: SignedIn<Text>) -> sql.Writable<Projects> {
+  Projects.writable(owned.create_tenant(edit tx, caller.owner(), Role.lead.name))
+}
+
+pub fn projects_of(caller: SignedIn<Text>) -> sql.Rows<Projects> {
+  Projects.readable_in(Memberships.tenants_of(caller.owner()))
+}
+
+pub fn memberships(member: Member) -> sql.Rows<Memberships> { Memberships.readable(member.project) }

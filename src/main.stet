@@ -13,9 +13,11 @@ import server/session
 import server/session_sql
 import ./accounts
 import ./database
+import ./projects
 
 fn add_routes(edit router: http.Router<Text>) {
   accounts.add_routes(edit router)
+  projects.add_routes(edit router)
   router.health("/healthz", () => true)
 }
 

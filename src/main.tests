@@ -69,3 +69,24 @@ test "a session outlasts a long weekend, but not an idle week" {
     expect bo.delete("/session").status() == 401
   })
 }
+
+// ## Projects
+
+// Returns the new project's path.
+fn add_project(lead: TestClient, name: Str = "Oude Korendijk") -> Text {
+  added = lead.post("/projects", json.object().text("name", name).finish())
+  "/projects/{added.text_at("id")}"
+}
+
+test "whoever starts a project leads it, and nobody else sees it" {
+  with_server(() => {
+    (ann, bo) = (sign_up("ann"), sign_up("bo"))
+    project = add_project(ann)
+    expect ann.get("/projects").text_at("items.0.name") == "Oude Korendijk"
+    expect ann.get("{project}/members").json_at("items") == `[{"name":"ann","role":"lead"}]`
+
+    expect bo.get("/projects").int_at("items.size") == 0
+    expect bo.get("{project}/members").status() == 404
+    expect anonymous().get("/projects").status() == 401
+  })
+}
