@@ -1,6 +1,7 @@
 // Who is calling, and which rows they may reach. A statement takes each table from one of these
 // functions, and the library adds the owner's condition, so a handler can't forget it.
 
+import error
 import json { Json }
 import sql { Row }
 import server/db { Tx }
@@ -25,6 +26,12 @@ data Credentials is Row { password_hash: Text }
 pub fn password_hash(name: Str) -> Text? {
   found = try Accounts.whole().any_owner_lookup<Credentials>("name", name)
   found.password_hash
+}
+
+data AnyAccount is Row {}
+
+pub fn has_account(edit tx: Tx, name: Str) -> Bool {
+  Accounts.whole().any_owner_lookup_in<AnyAccount>(edit tx, "name", name) is not none
 }
 
 pub fn new_accounts() -> sql.WriteOnly<Accounts, sql.ToAdd> { Accounts.whole().any_owner_insert() }
@@ -53,6 +60,20 @@ pub Member is verbs.Caller<Text> {
   }
 }
 
+// A member whose role is lead. The other members get 403.
+pub check Lead { pub readonly member: Member }
+
+pub Lead is verbs.Caller<Text> {
+  checks = ["member", "lead"]
+
+  fn admit(take by: SignedIn<Text>, given: InProject, edit tx: Tx) -> Lead {
+    // Without the lock, each statement would check the role again, so a lead couldn't step down.
+    (project, membership) = Memberships.admit_in(edit tx, by.owner(), given.project, lock: true)
+    if membership.role is not :lead { fail error.forbidden("only a lead may do that") }
+    Lead { member: Member { project, name: by.id, role: :lead } }
+  }
+}
+
 pub type Projects {}
 
 Projects is tables.OfTenant {
@@ -75,3 +96,16 @@ pub fn projects_of(caller: SignedIn<Text>) -> sql.Rows<Projects> {
 }
 
 pub fn memberships(member: Member) -> sql.Rows<Memberships> { Memberships.readable(member.project) }
+
+pub fn editable_memberships(lead: Lead) -> sql.Writable<Memberships> {
+  Memberships.writable(lead.member.project)
+}
+
+// A lead may remove anyone, and anyone may leave.
+pub fn removal_of(name: Str, member: Member) -> sql.Statement {
+  if member.role is not :lead and name != member.name {
+    fail error.forbidden("only a lead may remove someone else")
+  }
+
+  "delete from {Memberships.writable(member.project)} where who = {name}"
+}

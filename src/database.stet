@@ -37,5 +37,11 @@ pub Migrations is db.Schema {
       "(select count(*) from project p where p.created_by = new.created_by) <= 1000",
       message: "an analyst can start up to 1,000 projects",
     ),
+    db_rules.always(
+      "project_has_lead",
+      "project",
+      "exists (select 1 from st_seat where tenant = project.id and role = 'lead')",
+      message: "a project needs a lead",
+    ),
   ]
 }

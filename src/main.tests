@@ -90,3 +90,43 @@ test "whoever starts a project leads it, and nobody else sees it" {
     expect anonymous().get("/projects").status() == 401
   })
 }
+
+fn set_role(lead: TestClient, project: Str, name: Str, role: Str) -> Reply {
+  lead.put("{project}/members/{name}", json.object().text("role", role).finish())
+}
+
+fn add_colleague(lead: TestClient, project: Str, name: Str, role: Str = "analyst") -> TestClient {
+  colleague = sign_up(name)
+  expect set_role(lead, project, name, role).status() == 204
+  colleague
+}
+
+test "only a lead adds or removes colleagues, but anyone may leave" {
+  with_server(() => {
+    ann = sign_up("ann")
+    project = add_project(ann)
+    (bo, cy) = (add_colleague(ann, project, "bo"), add_colleague(ann, project, "cy"))
+    expect set_role(ann, project, "nobody", "analyst").status() == 404
+    expect set_role(bo, project, "bo", "lead").status() == 403
+    expect bo.delete("{project}/members/cy").status() == 403
+    expect cy.get("{project}/members").int_at("items.size") == 3
+
+    expect ann.delete("{project}/members/cy").status() == 204
+    expect cy.get("{project}/members").status() == 404
+    expect bo.delete("{project}/members/bo").status() == 204
+    expect bo.get("/projects").int_at("items.size") == 0
+  })
+}
+
+test "a project keeps a lead, even if both of its leads step down at once" {
+  with_server(() => {
+    ann = sign_up("ann")
+    project = add_project(ann)
+    expect ann.delete("{project}/members/ann").status() == 409
+
+    leads = [("ann", ann), ("bo", add_colleague(ann, project, "bo", "lead"))]
+    statuses =
+      tasks.map_index(2, i => set_role(leads[i].1, project, leads[i].0, "analyst").status())
+    expect statuses.sorted() == [204, 409]
+  })
+}
