@@ -5,6 +5,7 @@ import error
 import json { Json }
 import sql { Row }
 import server/db { Tx }
+import server/db_group
 import server/http { SignedIn }
 import server/owned
 import server/row_ids
@@ -108,4 +109,46 @@ pub fn removal_of(name: Str, member: Member) -> sql.Statement {
   }
 
   "delete from {Memberships.writable(member.project)} where who = {name}"
+}
+
+// ## Wells
+
+pub type Wells {}
+
+Wells is tables.OfTenant {
+  name = "well"
+  tenant_column = "project"
+}
+
+pub Wells is row_ids.Table {
+  Key = Int
+  fn column() -> row_ids.Column { Wells.whole().ids_in("id") }
+}
+
+pub fn wells(member: Member) -> sql.Rows<Wells> { Wells.readable(member.project) }
+
+// Returns the new row, or no row if the name is taken.
+pub fn well_insertion<R: Row>(
+  member: Member,
+  name: Str,
+  aquifer: Str,
+) -> sql.Statement<sql.Returning<R>> {
+  """
+    insert into {Wells.writable(member.project)} (name, aquifer) values ({name}, {aquifer})
+    on conflict (project, name) do nothing returning *
+    """
+}
+
+pub type Uploads {}
+
+Uploads is tables.OfTenant {
+  name = "upload"
+  tenant_column = "project"
+}
+
+pub fn uploads(member: Member) -> sql.Rows<Uploads> { Uploads.readable(member.project) }
+
+// The only way to change these tables' rows. package.stet keeps it for well_state.stet.
+pub fn well_tables(member: Member) -> db_group.OwnedTables {
+  db_group.owned_tables(Wells.writable(member.project)).with_table(Uploads.writable(member.project))
 }

@@ -1,5 +1,6 @@
 // The tables. Every statement in the program is checked against them.
 import server/db
+import server/db_group
 import server/db_rules
 import server/idempotency_sql
 import server/owned
@@ -42,6 +43,52 @@ pub Migrations is db.Schema {
       "project",
       "exists (select 1 from st_seat where tenant = project.id and role = 'lead')",
       message: "a project needs a lead",
+    ),
+    db.step(
+      "create_well",
+      """
+        create table well (
+          id bigserial primary key,
+          project text not null references project,
+          name text not null,
+          aquifer text not null,
+          unique (project, id),
+          unique (project, name))
+        """,
+    ),
+    db_rules.on_insert(
+      "well_quota",
+      "well",
+      "(select count(*) from well w where w.project = new.project) <= 10000",
+      message: "a project can have up to 10,000 wells",
+    ),
+    db_group.create_table,
+    db.step(
+      "create_upload",
+      """
+        create table upload (
+          project text not null,
+          well_id bigint not null,
+          number bigint not null,
+          pumping_rate_m3_s float8 not null,
+          distance_m float8 not null,
+          series text not null,
+          reading_count bigint not null,
+          uploaded_by text not null,
+          uploaded_at timestamptz not null default now(),
+          primary key (project, well_id, number),
+          foreign key (project, well_id) references well (project, id));
+        alter table well
+          add column current_upload bigint,
+          add foreign key (project, id, current_upload) references upload
+            deferrable initially deferred
+        """,
+    ),
+    db_rules.on_insert(
+      "upload_quota",
+      "upload",
+      "new.number <= 100",
+      message: "a well can have up to 100 uploads",
     ),
   ]
 }

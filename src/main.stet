@@ -14,10 +14,14 @@ import server/session_sql
 import ./accounts
 import ./database
 import ./projects
+import ./uploads
+import ./wells
 
 fn add_routes(edit router: http.Router<Text>) {
   accounts.add_routes(edit router)
   projects.add_routes(edit router)
+  wells.add_routes(edit router)
+  uploads.add_routes(edit router)
   router.health("/healthz", () => true)
 }
 

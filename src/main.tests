@@ -5,6 +5,7 @@ import tasks
 import server/db { Schema }
 import server/scenarios { Reply, TestClient, anonymous, as_user, day, kill, start, wait }
 import server/test_db
+import ./readings { Reading }
 
 with scenarios
 
@@ -128,5 +129,94 @@ test "a project keeps a lead, even if both of its leads step down at once" {
     statuses =
       tasks.map_index(2, i => set_role(leads[i].1, project, leads[i].0, "analyst").status())
     expect statuses.sorted() == [204, 409]
+  })
+}
+
+// ## Wells
+
+// Returns the new well's path.
+fn add_well(analyst: TestClient, project: Str, name: Str = "P30", aquifer: Str = "Sand") -> Text {
+  body = json.object().text("name", name).text("aquifer", aquifer).finish()
+  "{project}/wells/{analyst.post("{project}/wells", body).int_at("id")}"
+}
+
+test "a project's wells are shared, and each has a name of its own" {
+  with_server(() => {
+    ann = sign_up("ann")
+    project = add_project(ann)
+    bo = add_colleague(ann, project, "bo")
+    well = add_well(bo, project, "P90")
+    _ = add_well(ann, project, "P30")
+    expect ann.get(well).text_at("name") == "P90"
+    expect bo.get("{project}/wells").text_at("items.0.name") == "P30"
+
+    expect ann.post("{project}/wells", `{"name":"P90","aquifer":"Chalk"}`).status() == 409
+    expect ann.post("{project}/wells", `{"name":" ","aquifer":"Chalk"}`).status() == 400
+    expect ann.get(add_well(ann, add_project(ann, "Dalem"), "P90")).status() == 200
+  })
+}
+
+// ## Uploads
+
+const times: List<F64> = [60.0, 120.0, 300.0, 600.0, 1200.0, 3600.0, 7200.0]
+
+// These lie on a line with t0 = 10 s, so u falls to 0.01 at 562.5 s, just before the fourth time.
+fn upload_body(elapsed: [F64] = times[..], slope: F64 = 0.5) -> Text {
+  on_line =
+    elapsed.map(elapsed_s => Reading { elapsed_s, drawdown_m: slope * (elapsed_s / 10.0).log10() })
+  `{"pumping_rate_m3_s":0.01,"distance_m":50,"readings":` + json.encode(on_line) + "}"
+}
+
+// Ann leads a project in which Bo is an analyst, and whose well has one upload.
+data Team { ann: TestClient, bo: TestClient, project: Text, well: Text }
+
+fn with_team(scene: fn(Team)) {
+  with_server(() => {
+    ann = sign_up("ann")
+    project = add_project(ann)
+    bo = add_colleague(ann, project, "bo")
+    well = add_well(bo, project)
+    expect bo.post("{well}/uploads", upload_body()).status() == 201
+    scene(Team { ann, bo, project, well })
+  })
+}
+
+test "a correction becomes the current upload, and the earlier one is kept" {
+  with_team(Team { ann, well, .. } => {
+    expect ann.post("{well}/uploads", upload_body([1000.0, 100.0])).int_at("current_upload") == 2
+    expect ann.get("{well}/uploads/2").json_at("readings.0")
+      == `{"number":1,"elapsed_s":100,"drawdown_m":0.5}`
+    expect ann.get("{well}/uploads/1").int_at("readings.size") == 7
+    expect ann.get("{well}/uploads/3").status() == 404
+
+    listed = ann.get("{well}/uploads")
+    expect listed.int_at("items.0.reading_count") == 2
+    expect listed.text_at("items.1.uploaded_by") == "bo"
+  })
+}
+
+test "an upload that can't be used is refused, and changes nothing" {
+  with_team(Team { bo, project, well, .. } => {
+    expect bo.post("{well}/uploads", upload_body([60.0, 90.0, 60.0])).text_at("code")
+      == "repeated_time"
+    expect bo.post("{well}/uploads", upload_body([])).status() == 400
+    for field in [`"elapsed_s":60`, `"distance_m":50`, `"pumping_rate_m3_s":0.01`] {
+      zeroed = upload_body().replace("{field},", "{field.cut(':').0}:0,")
+      expect bo.post("{well}/uploads", zeroed).status() == 400
+    }
+
+    expect bo.post("{project}/wells/99/uploads", upload_body()).status() == 404
+    expect bo.get(well).int_at("current_upload") == 1
+  })
+}
+
+test "uploads that arrive together are all kept" {
+  with_team(Team { ann, bo, well, .. } => {
+    senders = [ann, bo, ann]
+    numbers = tasks.map_index(3, i => {
+      senders[i].post("{well}/uploads", upload_body()).int_at("current_upload")
+    })
+
+    expect numbers.sorted() == [2, 3, 4]
   })
 }

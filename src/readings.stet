@@ -16,7 +16,7 @@ pub data Reading is Json { elapsed_s: Seconds, drawdown_m: Drawdown }
 pub type Series { pub readonly readings: List<Reading> }
   claim every i in 1..@readings.size { @readings[i - 1].elapsed_s < @readings[i].elapsed_s }
 
-pub Series is Json
+pub Series is Json { is_saved = true }
 
 // All that a fit is made from. The distance is from the pumped bore.
 pub data Measurements { pumping_rate_m3_s: PumpingRate, distance_m: Metres, series: Series }
