@@ -148,7 +148,23 @@ Uploads is tables.OfTenant {
 
 pub fn uploads(member: Member) -> sql.Rows<Uploads> { Uploads.readable(member.project) }
 
+pub type Fits {}
+
+Fits is tables.OfTenant {
+  name = "fit"
+  tenant_column = "project"
+}
+
+pub Fits is row_ids.Table {
+  Key = Int
+  fn column() -> row_ids.Column { Fits.whole().ids_in("id") }
+}
+
+pub fn fits(member: Member) -> sql.Rows<Fits> { Fits.readable(member.project) }
+
 // The only way to change these tables' rows. package.stet keeps it for well_state.stet.
 pub fn well_tables(member: Member) -> db_group.OwnedTables {
-  db_group.owned_tables(Wells.writable(member.project)).with_table(Uploads.writable(member.project))
+  db_group.owned_tables(Wells.writable(member.project))
+    .with_table(Uploads.writable(member.project))
+    .with_table(Fits.writable(member.project))
 }

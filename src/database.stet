@@ -90,5 +90,36 @@ pub Migrations is db.Schema {
       "new.number <= 100",
       message: "a well can have up to 100 uploads",
     ),
+    db.step(
+      "create_fit",
+      """
+        create table fit (
+          id bigserial primary key,
+          project text not null,
+          well_id bigint not null,
+          upload bigint not null,
+          first_reading bigint not null,
+          last_reading bigint not null,
+          from_s float8 not null,
+          to_s float8 not null,
+          slope_m float8 not null,
+          t0_s float8 not null,
+          transmissivity_m2_s float8 not null,
+          storativity float8 not null,
+          largest_u float8 not null,
+          fitted_by text not null,
+          fitted_at timestamptz not null default now(),
+          unique (project, id),
+          unique (project, well_id, id, upload),
+          foreign key (project, well_id, upload) references upload);
+        create index fit_by_transmissivity on fit (project, transmissivity_m2_s, id)
+        """,
+    ),
+    db_rules.on_insert(
+      "fit_quota",
+      "fit",
+      "(select count(*) from fit f where f.project = new.project and f.well_id = new.well_id) <= 10000",
+      message: "a well can have up to 10,000 fits",
+    ),
   ]
 }

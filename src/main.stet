@@ -13,6 +13,7 @@ import server/session
 import server/session_sql
 import ./accounts
 import ./database
+import ./fits
 import ./projects
 import ./uploads
 import ./wells
@@ -22,6 +23,7 @@ fn add_routes(edit router: http.Router<Text>) {
   projects.add_routes(edit router)
   wells.add_routes(edit router)
   uploads.add_routes(edit router)
+  fits.add_routes(edit router)
   router.health("/healthz", () => true)
 }
 

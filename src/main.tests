@@ -220,3 +220,78 @@ test "uploads that arrive together are all kept" {
     expect numbers.sorted() == [2, 3, 4]
   })
 }
+
+// ## Fits
+
+fn try_fit(analyst: TestClient, well: Str, first: Int, last: Int = 7, upload: Int = 1) -> Reply {
+  body = json.object().int("upload", upload).int("first_reading", first).int("last_reading", last)
+  analyst.post("{well}/fits", body.finish())
+}
+
+fn is_close(reply: Reply, path: Str, expected: F64) -> Bool {
+  reply.json_at(path).to_float() is some(actual) and (actual / expected - 1.0).abs() < 1e-6
+}
+
+test "a late window is saved, and colleagues find it the next day" {
+  with_team(Team { ann, bo, project, well } => {
+    saved = try_fit(bo, well, 4)
+    expect saved.status() == 201
+    expect is_close(saved, "line.transmissivity_m2_s", 3.664678e-3)
+    expect is_close(saved, "line.storativity", 3.298210e-5)
+    expect is_close(saved, "largest_u", 0.009375)
+    expect saved.int_at("from_s") == 600 and saved.int_at("to_s") == 7200
+
+    restart_after(day)
+    expect ann.get("{project}/fits/{saved.int_at("id")}").body == saved.body
+    expect ann.get("{well}/fits").text_at("items.0.fitted_by") == "bo"
+  })
+}
+
+test "an early window is rejected, with the earliest point that can be kept" {
+  with_team(Team { bo, well, .. } => {
+    rejected = try_fit(bo, well, 2)
+    expect rejected.status() == 422 and rejected.text_at("code") == "too_early"
+    expect is_close(rejected, "trial.transmissivity_m2_s", 3.664678e-3)
+    expect rejected.int_at("earliest_kept.number") == 4
+    expect rejected.int_at("earliest_kept.elapsed_s") == 600
+    expect is_close(rejected, "earliest_kept.u", 0.009375)
+
+    _ = bo.post("{well}/uploads", upload_body(times[..3]))
+    expect try_fit(bo, well, 1, 3, upload: 2).json_at("earliest_kept") == "null"
+    expect bo.get("{well}/fits").int_at("items.size") == 0
+  })
+}
+
+test "a window has to be a rising run of the current upload's readings" {
+  with_team(Team { bo, project, well, .. } => {
+    expect try_fit(bo, well, 6).text_at("code") == "too_short"
+    expect try_fit(bo, well, 4, 8).text_at("code") == "no_such_reading"
+    expect try_fit(bo, well, 4, upload: 2).status() == 404
+    expect try_fit(bo, add_well(bo, project, "P90"), 4).status() == 404
+
+    _ = bo.post("{well}/uploads", upload_body(slope: -0.5))
+    expect try_fit(bo, well, 4).text_at("code") == "outdated_upload"
+    expect try_fit(bo, well, 4, upload: 2).text_at("code") == "no_line"
+  })
+}
+
+test "the same readings in another order give the same line" {
+  with_team(Team { bo, well, .. } => {
+    before = try_fit(bo, well, 4)
+    _ = bo.post("{well}/uploads", upload_body(times.reversed()))
+    expect try_fit(bo, well, 4, upload: 2).json_at("line") == before.json_at("line")
+
+    listed = bo.get("{well}/fits")
+    expect listed.json_at("items.0.is_current") == "true"
+    expect listed.json_at("items.1.is_current") == "false"
+  })
+}
+
+test "a retry doesn't save a fit twice, even if a reply is lost" {
+  with_team(Team { bo, well, .. } => {
+    retrying = bo.with_header("idempotency-key", "k")
+    _ = simulate(only: [:lost_reply], () => try_fit(retrying, well, 4))
+    expect try_fit(retrying, well, 4).status() == 201
+    expect bo.get("{well}/fits").int_at("items.size") == 1
+  })
+}

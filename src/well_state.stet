@@ -1,12 +1,15 @@
-// The one way to change a well's uploads. `change` locks the well, and the claims on `keep_rules`
-// are proved for every change that the program makes, including any that are added later.
+// The one way to change a well's uploads and fits. `change` locks the well, and the claims on
+// `keep_rules` are proved for every change that the program makes, including any that are added
+// later.
 import error
-import json
+import json { Json }
 import sql { Row }
 import server/db { Tx }
 import server/db_group
 import ./access { Member }
-import ./readings { Metres, PumpingRate, Series }
+import ./jacob { Line }
+import ./readings { Measurements, Metres, PumpingRate, Series }
+import ./windows { Window }
 
 // Uploads are numbered from 1 for each well.
 pub data Standing is Row { current_upload: Int? = none }
@@ -19,11 +22,29 @@ pub data Upload is Row {
   uploaded_by: Text,
 }
 
+pub fn Upload.measurements(self) -> Measurements {
+  Measurements {
+    pumping_rate_m3_s: @pumping_rate_m3_s,
+    distance_m: @distance_m,
+    series: @series.value,
+  }
+}
+
+pub data Fit is Json, Row {
+  upload: Int,
+  window: Window,
+  from_s: F64,
+  to_s: F64,
+  line: Line,
+  largest_u: F64,
+  fitted_by: Text,
+}
+
 // A well's history keeps growing, so a change names the rows that it needs, and loads only those.
-pub data Target { well_id: Int, upload: Int? = none }
+pub data Target { well_id: Int, upload: Int? = none, fit_id: Int? = none }
 
 // The target's rows. One is none if it wasn't named, or doesn't exist yet.
-pub data Locked { well: Standing = Standing {}, upload: Upload? = none }
+pub data Locked { well: Standing = Standing {}, upload: Upload? = none, fit: Fit? = none }
 
 fn well_table(edit well: Standing, edit tables: db_group.Tables) {
   tables.required_row("well (project, id)", edit well)
@@ -34,21 +55,41 @@ fn upload_table(edit upload: Upload?, edit tables: db_group.Tables) {
   tables.lock_by(["project", "well_id"])
 }
 
-fn keep_rules(edit locked: Locked, edit_rows: pure fn(edit Locked) fails error.Error) {
+fn fit_table(edit fit: Fit?, edit tables: db_group.Tables) {
+  tables.row("fit (project, well_id, id)", edit fit)
+  tables.lock_by(["project", "well_id"])
+}
+
+fn keep_rules<E>(
+  edit locked: Locked,
+  target: Target,
+  edit_rows: pure fn(edit Locked, Target) fails E | error.Error,
+) {
   // An upload is final, since fits refer to its readings.
   claim if succeeds and (old locked).upload is not none {
     identical(locked.upload, (old locked).upload)
   }
 
-  edit_rows(edit locked)
+  // So is a fit.
+  claim if succeeds and (old locked).fit is not none { identical(locked.fit, (old locked).fit) }
+
+  // A new fit's window is a run of its own upload's readings, and none has a u over 0.01.
+  claim if succeeds and (old locked).fit is none and locked.fit is some(fit) {
+    target.upload == some(fit.upload)
+      and locked.upload is some(upload)
+      and windows.is_sound(upload.measurements(), fit.window, fit.line)
+  }
+
+  edit_rows(edit locked, target)
 }
 
-// Fails with 404 if the member's project has no such well.
-pub fn change(
+// Fails with 404 if the member's project has no such well. `edit_rows` is given the target again,
+// and should take the rows' keys from that, since it's the copy that the proof knows about.
+pub fn change<E>(
   edit tx: Tx,
   member: Member,
   target: Target,
-  edit_rows: pure fn(edit Locked) fails error.Error,
+  edit_rows: pure fn(edit Locked, Target) fails E | error.Error,
 ) {
   owned = access.well_tables(member)
   well_id = "{target.well_id}"
@@ -60,7 +101,11 @@ pub fn change(
       if target.upload is some(number) {
         groups.add(owned.key([well_id, "{number}"]), edit locked.upload, upload_table, _ => true)
       }
+
+      if target.fit_id is some(id) {
+        groups.add(owned.key([well_id, "{id}"]), edit locked.fit, fit_table, _ => true)
+      }
     },
-    locked => keep_rules(edit locked, edit_rows),
+    locked => keep_rules(edit locked, target, edit_rows),
   )
 }

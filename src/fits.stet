@@ -1,0 +1,159 @@
+// Analysts' fits. A window is tried against the well's current upload, and saved if it holds.
+import error
+import format { Flat }
+import json { Json }
+import sql { Row }
+import server/db { Page, Tx }
+import server/db_group
+import server/http { Created, Reply }
+import server/row_ids { Id }
+import server/verbs { Verbs }
+import ./access { Fits, Member, Uploads, Wells }
+import ./fields { Paging }
+import ./jacob { Line }
+import ./readings { Measurements }
+import ./well_state { Locked, Target }
+import ./windows { Refusal, Window }
+import ./wells
+
+pub fn add_routes(edit router: http.Router<Text>) {
+  router.query("GET /projects/:project/wells/:well_id/fits", list_fits)
+  router.query("GET /projects/:project/fits/:fit_id", find_fit)
+  router.with(http.Options { cpu: 2s }, group => {
+    group.change("POST /projects/:project/wells/:well_id/fits", add_fit)
+  })
+}
+
+// ## Reading fits
+
+pub data FitView is Json, Row {
+  id: Id<Fits>,
+  project: Text,
+  well_id: Int,
+  well: Text,
+  aquifer: Text,
+  fit: Flat<well_state.Fit>,
+  fitted_at: Moment,
+  is_current: Bool,  // It's false once the well's upload has been corrected.
+}
+
+pub fn views(fits: sql.Rows<Fits>, their_wells: sql.Rows<Wells>) -> sql.Rows<FitView> {
+  """
+    select fit.*, well.name as well, well.aquifer,
+      fit.upload is not distinct from well.current_upload as is_current
+    from {fits} fit
+    join {their_wells} well on well.project = fit.project and well.id = fit.well_id
+    """
+}
+
+fn views_for(member: Member) -> sql.Rows<FitView> {
+  views(access.fits(member), access.wells(member))
+}
+
+fn list_fits(member: Member, edit tx: Tx, well_id: Int, paging: Paging) -> Page<FitView> {
+  well = wells.find_well(member, edit tx, well_id)
+  tx.page<FitView>(views_for(member).where("well_id = {well.id}"), "id desc", paging.page())
+}
+
+pub fn find_fit(member: Member, edit tx: Tx, fit_id: Int) -> FitView {
+  error.found(tx.find<FitView>(views_for(member), fit_id))
+}
+
+// ## Making a fit
+
+// A correction may renumber the readings, so the analyst says which upload they were looking at.
+data NewFit is Json { upload: Int, first_reading: Int, last_reading: Int }
+
+type Verdict = saved(FitView) | rejected(Rejection)
+
+Verdict is Reply {
+  fn respond(take self) -> http.Response {
+    match take self {
+      :saved(view) => Created(view).respond()
+      :rejected(rejection) => http.json(422, json.encode(rejection))
+    }
+  }
+}
+
+fn add_fit(member: Member, edit tx: Tx, well_id: Int, new: NewFit) -> Verdict {
+  fit_id = db_group.next_id(edit tx, "fit (id)")
+  window = Window { first_reading: new.first_reading, last_reading: new.last_reading }
+  well_state.change(
+    edit tx,
+    member,
+    Target { well_id, upload: new.upload, fit_id },
+    (locked, target) => {
+      if locked.fit is not none { panic("a new id has no fit yet") }
+      locked.fit = try_window(locked, target, window, member.name)
+    },
+  ) catch Rejection(rejection) {
+    return :rejected(rejection)
+  }
+
+  :saved(find_fit(member, edit tx, fit_id))
+}
+
+fn try_window(locked: Locked, target: Target, window: Window, analyst: Str) -> well_state.Fit {
+  number = target.upload else panic("a new fit's target names its upload")
+  upload = locked.upload else fail error.not_found("the well has no such upload")
+  if locked.well.current_upload != number {
+    fail error.conflict("that upload has been corrected", code: "outdated_upload")
+  }
+
+  measured = upload.measurements()
+  line = windows.fit(measured, window) catch refusal { fail rejection_for(refusal, measured) }
+  first = measured.series.readings[window.first_reading - 1]
+  well_state.Fit {
+    upload: number,
+    window,
+    from_s: first.elapsed_s,
+    to_s: measured.series.readings[window.last_reading - 1].elapsed_s,
+    line,
+    largest_u: windows.u_at(first, measured.distance_m, line),
+    fitted_by: analyst,
+  }
+}
+
+// ## Rejecting a window
+
+data Point is Json { number: Int, elapsed_s: F64, u: F64 }
+
+// Only a window that's too early has the last two, and its `earliest_kept` may be null.
+data Rejection is Json {
+  error: Literal,
+  code: Literal,
+  trial: Line? = none,
+  earliest_kept: Point?? = none,
+}
+
+fn rejection_for(refusal: Refusal, measured: Measurements) -> Rejection {
+  match refusal {
+    :no_such_reading => Rejection {
+      error: "the upload has no such reading",
+      code: "no_such_reading",
+    }
+    :too_short => Rejection {
+      error: "a window needs three or more readings, in time order",
+      code: "too_short",
+    }
+    :no_line => Rejection {
+      error: "the window's drawdown doesn't rise along a usable line",
+      code: "no_line",
+    }
+    :too_early(early) => Rejection {
+      error: "the window holds points whose u exceeds 0.01",
+      code: "too_early",
+      trial: early.trial,
+      earliest_kept: some(early.earliest_kept.map(number => point(measured, number, early.trial))),
+    }
+  }
+}
+
+fn point(measured: Measurements, number: Int, line: Line) -> Point {
+  reading = measured.series.readings[number - 1]
+  Point {
+    number,
+    elapsed_s: reading.elapsed_s,
+    u: windows.u_at(reading, measured.distance_m, line),
+  }
+}
