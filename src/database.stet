@@ -121,5 +121,19 @@ pub Migrations is db.Schema {
       "(select count(*) from fit f where f.project = new.project and f.well_id = new.well_id) <= 10000",
       message: "a well can have up to 10,000 fits",
     ),
+    // One column holds at most one fit, and the key ties it to this well's current upload.
+    db.step(
+      "add_well_adoption",
+      """
+        alter table well
+          add column adopted_fit_id bigint,
+          add column adopted_by text,
+          add constraint adopted_fit_is_current
+            foreign key (project, id, adopted_fit_id, current_upload)
+            references fit (project, well_id, id, upload),
+          add constraint adoption_needs_upload
+            check (adopted_fit_id is null or current_upload is not null)
+        """,
+    ),
   ]
 }

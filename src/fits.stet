@@ -35,12 +35,14 @@ pub data FitView is Json, Row {
   fit: Flat<well_state.Fit>,
   fitted_at: Moment,
   is_current: Bool,  // It's false once the well's upload has been corrected.
+  is_adopted: Bool,
 }
 
 pub fn views(fits: sql.Rows<Fits>, their_wells: sql.Rows<Wells>) -> sql.Rows<FitView> {
   """
     select fit.*, well.name as well, well.aquifer,
-      fit.upload is not distinct from well.current_upload as is_current
+      fit.upload is not distinct from well.current_upload as is_current,
+      fit.id is not distinct from well.adopted_fit_id as is_adopted
     from {fits} fit
     join {their_wells} well on well.project = fit.project and well.id = fit.well_id
     """

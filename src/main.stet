@@ -12,6 +12,7 @@ import server/http
 import server/session
 import server/session_sql
 import ./accounts
+import ./adoption
 import ./database
 import ./fits
 import ./projects
@@ -24,6 +25,7 @@ fn add_routes(edit router: http.Router<Text>) {
   wells.add_routes(edit router)
   uploads.add_routes(edit router)
   fits.add_routes(edit router)
+  adoption.add_routes(edit router)
   router.health("/healthz", () => true)
 }
 

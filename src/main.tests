@@ -1,4 +1,5 @@
 // These tests run the real server beside an empty database, on a simulated network and clock.
+import error
 import json
 import keys { FakeKeys }
 import tasks
@@ -293,5 +294,76 @@ test "a retry doesn't save a fit twice, even if a reply is lost" {
     _ = simulate(only: [:lost_reply], () => try_fit(retrying, well, 4))
     expect try_fit(retrying, well, 4).status() == 201
     expect bo.get("{well}/fits").int_at("items.size") == 1
+  })
+}
+
+// ## Adoption
+
+fn adopt(lead: TestClient, well: Str, fit_id: Int) -> Reply {
+  lead.put("{well}/adoption", json.object().int("fit_id", fit_id).finish())
+}
+
+test "only a lead adopts a fit, and it replaces the last" {
+  with_team(Team { ann, bo, project, well } => {
+    (long, short) = (try_fit(bo, well, 4).int_at("id"), try_fit(bo, well, 5).int_at("id"))
+    expect adopt(bo, well, long).status() == 403
+    expect adopt(ann, well, long).text_at("adopted_by") == "ann"
+    expect adopt(ann, well, short).int_at("adopted_fit_id") == short
+    expect bo.get("{project}/fits/{long}").json_at("is_adopted") == "false"
+    expect bo.get("{project}/fits/{short}").json_at("is_adopted") == "true"
+
+    expect bo.delete("{well}/adoption").status() == 403
+    expect ann.delete("{well}/adoption").status() == 204
+    expect bo.get(well).json_at("adopted_fit_id") == "null"
+  })
+}
+
+test "another well's fit can't be adopted" {
+  with_team(Team { ann, project, well, .. } => {
+    other = add_well(ann, project, "P90")
+    _ = ann.post("{other}/uploads", upload_body())
+    expect adopt(ann, other, try_fit(ann, well, 4).int_at("id")).status() == 404
+  })
+}
+
+test "a corrected upload withdraws the adoption, but a refused one doesn't" {
+  with_team(Team { ann, bo, well, .. } => {
+    fit_id = try_fit(bo, well, 4).int_at("id")
+    _ = adopt(ann, well, fit_id)
+    expect bo.post("{well}/uploads", upload_body([60.0, 60.0])).status() == 400
+    expect bo.get(well).int_at("adopted_fit_id") == fit_id
+
+    corrected = bo.post("{well}/uploads", upload_body(slope: 0.6))
+    expect corrected.json_at("adopted_fit_id") == "null"
+    expect corrected.json_at("adopted_by") == "null"
+    expect adopt(ann, well, fit_id).text_at("code") == "outdated_upload"
+    expect adopt(ann, well, try_fit(bo, well, 4, upload: 2).int_at("id")).status() == 200
+  })
+}
+
+test "an adoption that races a correction never survives it" {
+  with_team(Team { ann, bo, well, .. } => {
+    fit_id = try_fit(bo, well, 4).int_at("id")
+    adopter = each(0, 1)
+    statuses = tasks.map_index(2, i => {
+      if i == adopter { return adopt(ann, well, fit_id).status() }
+      bo.post("{well}/uploads", upload_body(slope: 0.6)).status()
+    })
+
+    expect statuses[1 - adopter] == 201 and statuses[adopter] is 200 | 409
+    expect ann.get(well).json_at("adopted_fit_id") == "null"
+  })
+}
+
+test "the database itself refuses an adopted fit from an earlier upload" {
+  with_team(Team { bo, well, .. } => {
+    fit_id = try_fit(bo, well, 4).int_at("id")
+    _ = bo.post("{well}/uploads", upload_body(slope: 0.6))
+    with db.Pool = db.new_pool(), db.Db = test_db.of_scene() {
+      expect db.execute("update well set adopted_fit_id = {fit_id}") fails error.Error {
+        cause: :foreign_key(_),
+        ..,
+      }
+    }
   })
 }

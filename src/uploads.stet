@@ -42,6 +42,7 @@ fn add_upload(member: Member, edit tx: Tx, well_id: Int, new: NewUpload) -> Crea
     }
 
     locked.well.current_upload = target.upload
+    locked.well.withdraw_adoption()
   })
 
   Created(wells.find_well(member, edit tx, well_id))

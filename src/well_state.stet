@@ -1,6 +1,6 @@
-// The one way to change a well's uploads and fits. `change` locks the well, and the claims on
-// `keep_rules` are proved for every change that the program makes, including any that are added
-// later.
+// The one way to change a well's uploads, fits and adoption. `change` locks the well, and the
+// claims on `keep_rules` are proved for every change that the program makes, including any that are
+// added later.
 import error
 import json { Json }
 import sql { Row }
@@ -12,7 +12,16 @@ import ./readings { Measurements, Metres, PumpingRate, Series }
 import ./windows { Window }
 
 // Uploads are numbered from 1 for each well.
-pub data Standing is Row { current_upload: Int? = none }
+pub data Standing is Row {
+  current_upload: Int? = none,
+  adopted_fit_id: Int? = none,
+  adopted_by: Text? = none,
+}
+
+pub fn Standing.withdraw_adoption(edit self) {
+  @adopted_fit_id = none
+  @adopted_by = none
+}
 
 pub data Upload is Row {
   pumping_rate_m3_s: PumpingRate,
@@ -78,6 +87,24 @@ fn keep_rules<E>(
     target.upload == some(fit.upload)
       and locked.upload is some(upload)
       and windows.is_sound(upload.measurements(), fit.window, fit.line)
+  }
+
+  // Only a fit of this well's current upload is ever adopted.
+  claim if succeeds and locked.well.adopted_fit_id is some(id) {
+    (old locked).well.adopted_fit_id == some(id)
+      or (target.fit_id == some(id)
+        and locked.fit is some(fit)
+        and locked.well.current_upload == some(fit.upload))
+  }
+
+  // A corrected upload withdraws the adoption.
+  claim if succeeds and locked.well.current_upload != (old locked).well.current_upload {
+    locked.well.adopted_fit_id is none
+  }
+
+  // Every new upload becomes the current one, so none gets past the last rule.
+  claim if succeeds and (old locked).upload is none and locked.upload is not none {
+    locked.well.current_upload == target.upload and locked.well.adopted_fit_id is none
   }
 
   edit_rows(edit locked, target)

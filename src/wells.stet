@@ -17,7 +17,15 @@ pub fn add_routes(edit router: http.Router<Text>) {
 
 data NewWell is Json { name: Name, aquifer: Name }
 
-pub data Well is Row { id: Id<Wells>, name: Text, aquifer: Text, current_upload: Int? }
+pub data Well is Row {
+  id: Id<Wells>,
+  name: Text,
+  aquifer: Text,
+  current_upload: Int?,
+  adopted_fit_id: Int?,
+  adopted_by: Text?,
+}
+
 pub Well is Json { writes_null = true }
 
 fn add_well(member: Member, edit tx: Tx, new: NewWell) -> Created<Well> {
