@@ -168,3 +168,19 @@ pub fn well_tables(member: Member) -> db_group.OwnedTables {
     .with_table(Uploads.writable(member.project))
     .with_table(Fits.writable(member.project))
 }
+
+// ## Comments
+
+pub type Comments {}
+
+Comments is tables.OfTenant {
+  name = "comment"
+  tenant_column = "project"
+}
+
+pub Comments is row_ids.Table {
+  Key = Int
+  fn column() -> row_ids.Column { Comments.whole().ids_in("id") }
+}
+
+pub fn comments(member: Member) -> sql.Writable<Comments> { Comments.writable(member.project) }

@@ -135,5 +135,25 @@ pub Migrations is db.Schema {
             check (adopted_fit_id is null or current_upload is not null)
         """,
     ),
+    db.step(
+      "create_comment",
+      """
+        create table comment (
+          id bigserial primary key,
+          project text not null,
+          fit_id bigint not null,
+          author text not null,
+          body text not null,
+          written_at timestamptz not null default now(),
+          foreign key (project, fit_id) references fit (project, id));
+        create index comment_by_fit on comment (project, fit_id, id)
+        """,
+    ),
+    db_rules.on_insert(
+      "comment_quota",
+      "comment",
+      "(select count(*) from comment c where c.project = new.project and c.fit_id = new.fit_id) <= 1000",
+      message: "a fit can have up to 1,000 comments",
+    ),
   ]
 }

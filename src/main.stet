@@ -13,6 +13,7 @@ import server/session
 import server/session_sql
 import ./accounts
 import ./adoption
+import ./comments
 import ./database
 import ./fits
 import ./projects
@@ -26,6 +27,7 @@ fn add_routes(edit router: http.Router<Text>) {
   uploads.add_routes(edit router)
   fits.add_routes(edit router)
   adoption.add_routes(edit router)
+  comments.add_routes(edit router)
   router.health("/healthz", () => true)
 }
 

@@ -1,0 +1,35 @@
+// Comments on a fit, which any of the project's members may add and read.
+import json { Json }
+import sql { Row }
+import server/db { Page, Tx }
+import server/http { Created }
+import server/row
+import server/row_ids { Id }
+import server/verbs { Verbs }
+import ./access { Comments, Member }
+import ./fields { Paging }
+import ./fits
+
+pub fn add_routes(edit router: http.Router<Text>) {
+  router.change("POST /projects/:project/fits/:fit_id/comments", add_comment)
+  router.query("GET /projects/:project/fits/:fit_id/comments", list_comments)
+}
+
+type Body = Text
+  where not it.is_blank() and it.char_count() <= 4000, "must have 1 to 4,000 characters"
+
+data NewComment is Json { body: Body }
+data Comment is Json, Row { id: Id<Comments>, author: Text, body: Text, written_at: Moment }
+
+fn add_comment(member: Member, edit tx: Tx, fit_id: Int, new: NewComment) -> Created<Comment> {
+  fit = fits.find_fit(member, edit tx, fit_id)
+  Created(row.required(tx.execute_one<Comment>("""
+    insert into {access.comments(member)} (fit_id, author, body)
+    values ({fit.id}, {member.name}, {new.body}) returning *
+    """)))
+}
+
+fn list_comments(member: Member, edit tx: Tx, fit_id: Int, paging: Paging) -> Page<Comment> {
+  fit = fits.find_fit(member, edit tx, fit_id)
+  tx.page<Comment>(access.comments(member).where("fit_id = {fit.id}"), "id", paging.page())
+}
