@@ -184,3 +184,14 @@ pub Comments is row_ids.Table {
 }
 
 pub fn comments(member: Member) -> sql.Writable<Comments> { Comments.writable(member.project) }
+
+// ## Searches
+// These span every project that the caller belongs to.
+
+pub fn wells_of(caller: SignedIn<Text>) -> sql.Rows<Wells> {
+  Wells.readable_in(Memberships.tenants_of(caller.owner()))
+}
+
+pub fn fits_of(caller: SignedIn<Text>) -> sql.Rows<Fits> {
+  Fits.readable_in(Memberships.tenants_of(caller.owner()))
+}

@@ -17,6 +17,7 @@ import ./comments
 import ./database
 import ./fits
 import ./projects
+import ./search
 import ./uploads
 import ./wells
 
@@ -28,6 +29,7 @@ fn add_routes(edit router: http.Router<Text>) {
   fits.add_routes(edit router)
   adoption.add_routes(edit router)
   comments.add_routes(edit router)
+  search.add_routes(edit router)
   router.health("/healthz", () => true)
 }
 

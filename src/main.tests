@@ -389,3 +389,58 @@ test "a fit's comments are listed in order, with their authors" {
     expect bo.get("{other}/comments").int_at("items.size") == 0
   })
 }
+
+// ## Searches
+
+// Gives the team three fits, whose transmissivities are about 0.0037 (P30), 0.018 (C1) and
+// 0.00092 (C2). C1 and C2 are in another project, which Bo isn't in.
+fn add_three_fits(team: Team) {
+  _ = adopt(team.ann, team.well, try_fit(team.bo, team.well, 4).int_at("id"))
+  other = add_project(team.ann, "Dalem")
+  for (name, slope) in [("C1", 0.1), ("C2", 2.0)] {
+    well = add_well(team.ann, other, name, "Chalk")
+    _ = team.ann.post("{well}/uploads", upload_body(slope: slope))
+    _ = try_fit(team.ann, well, 4)
+  }
+}
+
+fn search_by(analyst: TestClient, filter: Str) -> Reply {
+  analyst.get("/fits?filter={filter.percent_encode()}")
+}
+
+fn wells_in(page: Reply) -> Text {
+  List.filled_by(Size(page.int_at("items.size")), i => page.text_at("items.{i}.well")).join(" ")
+}
+
+test "fits are found by aquifer, well and transmissivity range" {
+  with_team(team => {
+    add_three_fits(team)
+    ann = team.ann
+    expect wells_in(ann.get("/fits")) == "C2 C1 P30"
+    expect wells_in(search_by(ann, `aquifer = "Chalk"`)) == "C2 C1"
+    expect wells_in(search_by(ann, `well = "C1"`)) == "C1"
+    expect wells_in(search_by(ann, "transmissivity_m2_s >= 1e-3 and transmissivity_m2_s <= 0.01"))
+      == "P30"
+    expect wells_in(search_by(ann, "is_adopted")) == "P30"
+    expect search_by(ann, each("depth > 3", `well > 3`, "well =", "well = \"\0\"")).status() == 400
+  })
+}
+
+test "a search is sorted and paged" {
+  with_team(team => {
+    add_three_fits(team)
+    by_size = "/fits?sort=-transmissivity_m2_s&limit=2"
+    first = team.ann.get(by_size)
+    expect wells_in(first) == "C1 P30"
+    expect wells_in(team.ann.get("{by_size}&after={first.text_at("next")}")) == "C2"
+  })
+}
+
+test "a search reaches only the projects that the caller is in" {
+  with_team(team => {
+    add_three_fits(team)
+    expect wells_in(search_by(team.bo, `true or aquifer = "Chalk"`)) == "P30"
+    _ = team.ann.delete("{team.project}/members/bo")
+    expect wells_in(team.bo.get("/fits")) == ""
+  })
+}

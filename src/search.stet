@@ -1,0 +1,69 @@
+// Searches over the fits of all the caller's projects.
+import filters
+import server/db { Page, Tx }
+import server/db_query
+import server/http { SignedIn }
+import server/verbs { Verbs }
+import ./access
+import ./fields { Paging }
+import ./fits { FitView }
+
+pub fn add_routes(edit router: http.Router<Text>) {
+  // Even a short filter can read every fit that the caller may see.
+  router.with(http.Options { time_limit: 10s }, group => group.query("GET /fits", search_fits))
+}
+
+type Expression = Text where it.size <= 2000, "must have at most 2,000 bytes"
+
+// As in ?filter=aquifer = "Chalk" and transmissivity_m2_s >= 0.001&sort=-transmissivity_m2_s
+data Search is http.Query { filter: Expression = "", sort: Expression = "" }
+
+fn search_fits(
+  caller: SignedIn<Text>,
+  edit tx: Tx,
+  search: Search,
+  paging: Paging,
+) -> Page<FitView> {
+  query_for(caller, search).page_in<FitView>(edit tx, paging.page())
+}
+
+// Fails with a 400 that says what's wrong with the search.
+fn query_for(caller: SignedIn<Text>, search: Search) -> db_query.Query {
+  filter = if search.filter.is_blank() {
+    filters.everything()
+  } else {
+    filters.parse(search.filter)
+  }
+
+  sort = filters.parse_sort(if search.sort.is_blank() { "-id" } else { search.sort[..] })
+  db_query.build("fits", filter, sort, _ => visible_fits(caller))
+}
+
+// The rows are only those of the caller's projects, so the table needs no rule of its own.
+fn visible_fits(caller: SignedIn<Text>) -> db_query.Table {
+  db_query.table(
+    fits.views(access.fits_of(caller), access.wells_of(caller)),
+    fields: [
+      db_query.column("id", :int),
+      db_query.column("project", :text),
+      db_query.column("well_id", :int),
+      db_query.column("well", :text),
+      db_query.column("aquifer", :text),
+      db_query.column("upload", :int),
+      db_query.column("first_reading", :int),
+      db_query.column("last_reading", :int),
+      db_query.column("from_s", :float),
+      db_query.column("to_s", :float),
+      db_query.column("slope_m", :float),
+      db_query.column("t0_s", :float),
+      db_query.column("transmissivity_m2_s", :float),
+      db_query.column("storativity", :float),
+      db_query.column("largest_u", :float),
+      db_query.column("fitted_by", :text),
+      db_query.column("fitted_at", :time),
+      db_query.column("is_current", :bool),
+      db_query.column("is_adopted", :bool),
+    ],
+    rule: filters.everything(),
+  )
+}
