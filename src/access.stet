@@ -186,8 +186,24 @@ pub Comments is row_ids.Table {
 pub fn comments(member: Member) -> sql.Writable<Comments> { Comments.writable(member.project) }
 
 // ## Searches
-// These span every project that the caller belongs to.
 
+pub type SavedSearches {}
+
+SavedSearches is tables.OfMember {
+  name = "saved_search"
+  member_column = "analyst"
+}
+
+pub SavedSearches is row_ids.Table {
+  Key = Int
+  fn column() -> row_ids.Column { SavedSearches.whole().ids_in("id") }
+}
+
+pub fn saved_searches(caller: SignedIn<Text>) -> sql.Writable<SavedSearches> {
+  SavedSearches.writable(caller.owner())
+}
+
+// This and `fits_of` span every project that the caller belongs to.
 pub fn wells_of(caller: SignedIn<Text>) -> sql.Rows<Wells> {
   Wells.readable_in(Memberships.tenants_of(caller.owner()))
 }

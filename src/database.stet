@@ -155,5 +155,23 @@ pub Migrations is db.Schema {
       "(select count(*) from comment c where c.project = new.project and c.fit_id = new.fit_id) <= 1000",
       message: "a fit can have up to 1,000 comments",
     ),
+    db.step(
+      "create_saved_search",
+      """
+        create table saved_search (
+          id bigserial primary key,
+          analyst text not null references account,
+          name text not null,
+          filter text not null,
+          sort text not null,
+          unique (analyst, name))
+        """,
+    ),
+    db_rules.on_insert(
+      "saved_search_quota",
+      "saved_search",
+      "(select count(*) from saved_search s where s.analyst = new.analyst) <= 1000",
+      message: "an analyst can save up to 1,000 searches",
+    ),
   ]
 }

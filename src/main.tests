@@ -444,3 +444,32 @@ test "a search reaches only the projects that the caller is in" {
     expect wells_in(team.bo.get("/fits")) == ""
   })
 }
+
+fn save_search(analyst: TestClient, name: Str, filter: Str, sort: Str = "") -> Reply {
+  body = json.object().text("name", name).text("filter", filter).text("sort", sort)
+  analyst.post("/searches", body.finish())
+}
+
+test "a saved search finds later fits, and is its owner's alone" {
+  with_team(team => {
+    (ann, bo) = (team.ann, team.bo)
+    saved = "/searches/{save_search(ann, "Chalk", `aquifer = "Chalk"`, "well").int_at("id")}"
+    add_three_fits(team)
+    expect wells_in(ann.get("{saved}/fits")) == "C1 C2"
+    expect ann.get("/searches").text_at("items.0.filter") == `aquifer = "Chalk"`
+
+    expect bo.get("/searches").int_at("items.size") == 0
+    expect bo.get("{saved}/fits").status() == 404 and bo.delete(saved).status() == 404
+    expect ann.delete(saved).status() == 204 and ann.get("{saved}/fits").status() == 404
+  })
+}
+
+test "a search is saved only if it can be run, and its name is free" {
+  with_server(() => {
+    ann = sign_up("ann")
+    expect save_search(ann, "Deep", "depth > 100").status() == 400
+    expect save_search(ann, "Deep", "is_adopted", "depth").status() == 400
+    expect save_search(ann, "Deep", "is_adopted").status() == 201
+    expect save_search(ann, "Deep", "is_current").status() == 409
+  })
+}

@@ -1,16 +1,28 @@
-// Searches over the fits of all the caller's projects.
+// Searches over the fits of all the caller's projects. An analyst may save a search for their own
+// use. It's kept as text, and sees the projects that they belong to when it's run.
+import error
 import filters
+import json { Json }
+import sql { Row }
 import server/db { Page, Tx }
 import server/db_query
-import server/http { SignedIn }
+import server/http { Created, SignedIn }
+import server/row_ids { Id }
 import server/verbs { Verbs }
-import ./access
-import ./fields { Paging }
+import ./access { SavedSearches }
+import ./fields { Name, Paging }
 import ./fits { FitView }
 
 pub fn add_routes(edit router: http.Router<Text>) {
+  router.change("POST /searches", save_search)
+  router.query("GET /searches", list_searches)
+  router.change("DELETE /searches/:id", delete_search)
+
   // Even a short filter can read every fit that the caller may see.
-  router.with(http.Options { time_limit: 10s }, group => group.query("GET /fits", search_fits))
+  router.with(http.Options { time_limit: 10s }, group => {
+    group.query("GET /fits", search_fits)
+    group.query("GET /searches/:id/fits", run_search)
+  })
 }
 
 type Expression = Text where it.size <= 2000, "must have at most 2,000 bytes"
@@ -66,4 +78,34 @@ fn visible_fits(caller: SignedIn<Text>) -> db_query.Table {
     ],
     rule: filters.everything(),
   )
+}
+
+// ## Saved searches
+
+data NewSearch is Json { name: Name, filter: Expression, sort: Expression = "" }
+data Saved is Json, Row { id: Id<SavedSearches>, name: Text, filter: Expression, sort: Expression }
+
+fn save_search(caller: SignedIn<Text>, edit tx: Tx, new: NewSearch) -> Created<Saved> {
+  // A search that can't be run is refused now.
+  _ = query_for(caller, Search { filter: new.filter, sort: new.sort })
+
+  added = tx.execute_one<Saved>("""
+    insert into {access.saved_searches(caller)} (name, filter, sort)
+    values ({new.name}, {new.filter}, {new.sort})
+    on conflict (analyst, name) do nothing returning *
+    """)
+  Created(added else fail error.conflict("you have a search of that name", code: "name_taken"))
+}
+
+fn list_searches(caller: SignedIn<Text>, edit tx: Tx, paging: Paging) -> Page<Saved> {
+  tx.page<Saved>(access.saved_searches(caller), "name", paging.page())
+}
+
+fn run_search(caller: SignedIn<Text>, edit tx: Tx, id: Int, paging: Paging) -> Page<FitView> {
+  saved = error.found(tx.find<Saved>(access.saved_searches(caller), id))
+  search_fits(caller, edit tx, Search { filter: saved.filter, sort: saved.sort }, paging)
+}
+
+fn delete_search(caller: SignedIn<Text>, edit tx: Tx, id: Int) {
+  tx.must_change("delete from {access.saved_searches(caller)} where id = {id}")
 }
