@@ -3,6 +3,7 @@ import error
 import json
 import keys { FakeKeys }
 import tasks
+import server/access_test { Customer }
 import server/db { Schema }
 import server/scenarios { Reply, TestClient, anonymous, as_user, day, kill, start, wait }
 import server/test_db
@@ -472,4 +473,40 @@ test "a search is saved only if it can be run, and its name is free" {
     expect save_search(ann, "Deep", "is_adopted").status() == 201
     expect save_search(ann, "Deep", "is_current").status() == 409
   })
+}
+
+// ## Access
+
+fn set_up_team(name: Str) -> Customer {
+  lead = sign_up(name)
+  project = add_project(lead, name)
+  analyst = add_colleague(lead, project, "{name}.analyst")
+  _ = add_colleague(lead, project, "{name}.spare")
+  leaver = add_colleague(lead, project, "{name}.leaver", "lead")
+
+  well = add_well(analyst, project, "{name} well", "{name} aquifer")
+  _ = analyst.post("{well}/uploads", upload_body())
+  fit_id = try_fit(analyst, well, 4).int_at("id")
+  _ = adopt(lead, well, fit_id)
+  _ = comment(analyst, "{project}/fits/{fit_id}", "{name} comment")
+  _ = save_search(lead, "{name} search", "is_adopted")
+
+  Customer {
+    people: [lead, analyst],
+    refused: [
+      (analyst, "PUT /projects/:project/members/:name"),
+      (analyst, "PUT DELETE /projects/:project/wells/:well_id/adoption"),
+    ],
+    leavers: [(leaver, lead.new_request("DELETE", "{project}/members/{name}.leaver", ""))],
+  }
+}
+
+// This finds each route by itself, including any that's added later, and fails if one team can see
+// or change another's work, or if someone who has been removed still can.
+test "each route keeps teams apart" {
+  set_time_limit(5m)
+  access_test.run(with_server, set_up_team, [
+    // An analyst may work in several teams, so a lead can add anyone by name.
+    :shared_input("PUT /projects/:project/members/:name", "name"),
+  ])
 }
