@@ -1,0 +1,139 @@
+#!/usr/bin/env python3
+"""Runs two copies of the built program on one database: the largest upload, checked against
+Python's own regression, and then a team that corrects, fits and adopts on one well at once."""
+import json
+import math
+import os
+import random
+import statistics
+import subprocess
+import time
+import urllib.error
+import urllib.request
+from concurrent.futures import ThreadPoolExecutor
+
+PORTS = [int(os.environ["PORT"]) + copy for copy in range(2)]
+RATE, DISTANCE = 0.02, 40.0
+
+
+def call(token, method, path, body=None, copy=0):
+    request = urllib.request.Request(
+        f"http://127.0.0.1:{PORTS[copy]}{path}",
+        data=None if body is None else json.dumps(body).encode(),
+        method=method,
+        headers={"content-type": "application/json"},
+    )
+    if token:
+        request.add_header("authorization", f"Bearer {token}")
+    try:
+        reply = urllib.request.urlopen(request, timeout=60)
+    except urllib.error.HTTPError as refusal:
+        reply = refusal
+    text = reply.read()
+    return reply.status, json.loads(text) if text.startswith(b"{") else None
+
+
+def expect(status, *request):
+    got, body = call(*request)
+    assert got == status, (request[1:3], got, body)
+    return body
+
+
+def wait_until_up(copy):
+    for _ in range(600):
+        try:
+            if call(None, "GET", "/healthz", copy=copy)[0] == 200:
+                return
+        except OSError:
+            pass
+        time.sleep(0.1)
+    raise TimeoutError("the server didn't start")
+
+
+def noisy_upload(count, interval):
+    rng = random.Random(count)
+    times = [interval * (n + 1 + rng.random() / 10) for n in range(count)]
+    readings = [
+        {"elapsed_s": t, "drawdown_m": 0.5 * math.log10(t / 10) + rng.gauss(0, 0.005)} for t in times
+    ]
+    return {"pumping_rate_m3_s": RATE, "distance_m": DISTANCE, "readings": readings}
+
+
+def reference(readings):
+    """Returns the transmissivity, the storativity and each reading's u."""
+    slope, intercept = statistics.linear_regression(
+        [math.log(r["elapsed_s"]) for r in readings], [r["drawdown_m"] for r in readings]
+    )
+    transmissivity = RATE / (4 * math.pi * slope)
+    storativity = 2.25 * transmissivity * math.exp(-intercept / slope) / DISTANCE**2
+    us = [DISTANCE**2 * storativity / (4 * transmissivity * r["elapsed_s"]) for r in readings]
+    return transmissivity, storativity, us
+
+
+def window(upload, first, last):
+    return {"upload": upload, "first_reading": first, "last_reading": last}
+
+
+def largest_upload(token, well):
+    count = 100_000
+    expect(400, token, "POST", f"{well}/uploads", noisy_upload(count + 1, 1))
+    upload = noisy_upload(count, 1)
+    in_order = list(upload["readings"])
+    random.Random(1).shuffle(upload["readings"])
+    expect(201, token, "POST", f"{well}/uploads", upload)
+    stored = expect(200, token, "GET", f"{well}/uploads/1")["readings"]
+    assert stored == [{"number": i + 1, **reading} for i, reading in enumerate(in_order)]
+
+    rejected = expect(422, token, "POST", f"{well}/fits", window(1, 1, count))
+    earliest = next(i + 1 for i, u in enumerate(reference(in_order)[2]) if u <= 0.01)
+    assert rejected["earliest_kept"]["number"] == earliest, (rejected, earliest)
+
+    fit = expect(201, token, "POST", f"{well}/fits", window(1, 601, count))
+    transmissivity, storativity, us = reference(in_order[600:])
+    assert math.isclose(fit["line"]["transmissivity_m2_s"], transmissivity, rel_tol=1e-9)
+    assert math.isclose(fit["line"]["storativity"], storativity, rel_tol=1e-9)
+    assert math.isclose(fit["largest_u"], max(us), rel_tol=1e-9)
+
+
+def busy_well(token, well):
+    workers, rounds = 6, 10
+    upload = noisy_upload(20, 300)
+
+    def work(worker):
+        copy = worker % 2
+        for _ in range(rounds):
+            number = expect(201, token, "POST", f"{well}/uploads", upload, copy)["current_upload"]
+            status, reply = call(token, "POST", f"{well}/fits", window(number, 4, 20), copy)
+            if status == 201:
+                status, reply = call(token, "PUT", f"{well}/adoption", {"fit_id": reply["id"]}, copy)
+            assert status == 200 or reply.get("code") == "outdated_upload", (status, reply)
+
+            adopted = expect(200, token, "GET", "/fits?filter=is_adopted", None, copy)["items"]
+            assert len(adopted) <= 1 and all(fit["is_current"] for fit in adopted), adopted
+
+    with ThreadPoolExecutor(workers) as pool:
+        list(pool.map(work, range(workers)))
+    assert expect(200, token, "GET", well)["current_upload"] == workers * rounds
+
+
+def main():
+    for copy in range(2):
+        wait_until_up(copy)
+    login = {"name": "ann", "password": "correct horse battery"}
+    token = expect(201, None, "POST", "/accounts", login)["token"]
+    project = expect(201, token, "POST", "/projects", {"name": "Dalem"})["id"]
+    wells = f"/projects/{project}/wells"
+    for scene in [largest_upload, busy_well]:
+        well = expect(201, token, "POST", wells, {"name": scene.__name__, "aquifer": "Sand"})
+        scene(token, f"{wells}/{well['id']}")
+
+
+servers = [
+    subprocess.Popen([os.environ["PROGRAM"]], env={**os.environ, "PORT": str(port)}) for port in PORTS
+]
+try:
+    main()
+finally:
+    for server in servers:
+        server.terminate()
+        server.wait()
