@@ -82,7 +82,8 @@ fn keep_rules<E>(
   // So is a fit.
   claim if succeeds and (old locked).fit is not none { identical(locked.fit, (old locked).fit) }
 
-  // A new fit's window is a run of its own upload's readings, and none has a u over 0.01.
+  // A new fit has the line through a run of its own upload's readings, and none of those has a u
+  // over 0.01.
   claim if succeeds and (old locked).fit is none and locked.fit is some(fit) {
     target.upload == some(fit.upload)
       and locked.upload is some(upload)

@@ -64,7 +64,9 @@ fn trial_line(measured: Measurements, window: Window) -> Line? {
 
 // What every saved fit has to meet.
 pub spec fn is_sound(measured: Measurements, window: Window, line: Line) -> Bool {
-  is_run_in(measured, window) and is_all_late(measured, window, line)
+  is_run_in(measured, window)
+    and trial_line(measured, window) == some(line)
+    and is_all_late(measured, window, line)
 }
 
 spec fn is_run_in(measured: Measurements, window: Window) -> Bool {
