@@ -3,7 +3,7 @@
 ## Open questions
 - **Where does the pumping rate come from?** Transmissivity needs it, and SPEC.md doesn't list it. Each upload carries it, beside the distance, so a wrong rate is corrected as a wrong reading is. A pumping test has no record of its own: a bore that's watched in two tests is entered as two wells.
 - **What if no point of a rejected window can be kept?** The reply names the first later reading that's late enough, or null if the upload has none.
-- **Who may join?** Anyone who can reach the service may sign up and start a project, and sees nothing of another until its lead adds them.
+- **Who may join?** Anyone who can reach the service may sign up and start a project, and sees nothing of another until its lead adds them. A lead adds a colleague by name, with no invitation to accept.
 
 ## Rules that must always hold
 1. A saved fit holds no point whose u exceeds 0.01 under that fit's own transmissivity and storativity.
@@ -13,3 +13,19 @@
 5. The same readings always give the same line, whatever order they came in.
 6. What a colleague saved is still there the next day: no upload or fit is ever changed or lost.
 7. Nobody outside my project sees or changes its work.
+
+## Other rules
+- Every upload after a well's first counts as a correction, even if it's the same. It replaces all of the readings, and any member may send one.
+- Fits of an earlier upload stay, with their comments, and searches find them. They show `is_current: false`. Fitting or adopting on an earlier upload gets 409 `outdated_upload`.
+- An upload has 1 to 100,000 readings, and no two have the same time. A reading at time 0 is refused, since it has no place on a logarithmic scale.
+- Times are 0.001 to 1e10 s, drawdowns within 10 km of zero, distances 0.001 to 1e6 m, and pumping rates 1e-9 to 1,000 m³/s.
+- A window has `no_line` if its drawdown is level or falls, or if its slope, t0, T or S is outside 1e-100 to 1e100. Nothing else judges whether T and S are plausible.
+- Nothing is saved of a rejected window.
+- Fits are listed newest first, as are searches that have no sort. Comments are listed oldest first.
+- Projects, wells and comments can't be edited or deleted. A well's name is unique in its project.
+- A project's last lead can't leave or step down. What someone saved stays when they leave.
+- Someone outside a project gets 404 for all of it. An analyst gets 403 for what only a lead may do.
+- A saved search is private, and has a name that's unique among its owner's. It sees the projects that they belong to when it's run.
+- A session ends after 7 idle days, or 30 days in all. A password has at least 8 characters, and can't be changed or reset.
+- An analyst's name ignores case, begins with a letter, and has up to 64 ASCII letters, digits, dots, dashes and underscores. Other names have up to 100 characters, a comment 4,000, and a filter or a sort 2,000 bytes.
+- Quotas get 409: 1,000 projects started and 1,000 saved searches for an analyst, 10,000 wells for a project, 100 uploads and 10,000 fits for a well, and 1,000 comments for a fit. One address may sign up 100 times an hour.
