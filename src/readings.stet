@@ -25,6 +25,9 @@ pub data Measurements { pumping_rate_m3_s: PumpingRate, distance_m: Metres, seri
 pub fn Series.of(readings: [Reading]) -> Series? {
   claim if result is some(series) { is_permutation(series.readings, readings) }
 
+  // Nothing else is refused.
+  claim (result is not none) == readings.all_distinct(reading => reading.elapsed_s)
+
   sorted = readings.sorted_by(reading => reading.elapsed_s)
   for i in 1..sorted.size {
     if sorted[i - 1].elapsed_s >= sorted[i].elapsed_s { return none }
@@ -38,4 +41,9 @@ pub proof fn order_is_ignored(a: [Reading], b: [Reading]) {
   require is_permutation(a, b)
 
   claim identical(Series.of(a), Series.of(b))
+
+  permutation_distinct(a, b, reading => reading.elapsed_s)
+  if Series.of(a) is some(from_a) and Series.of(b) is some(from_b) {
+    permutation_sorted(from_a.readings, from_b.readings, (x, y) => x.elapsed_s < y.elapsed_s)
+  }
 }
