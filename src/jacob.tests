@@ -44,3 +44,28 @@ test "level, falling and all but level drawdowns have no line" {
   (a, b, c) = each((0.1, 0.1, 0.1), (0.0, 0.0, 0.0), (0.3, 0.2, 0.1), (10.0, 10.0, 10.001))
   expect line_through(points([(60.0, a), (130.0, b), (700.0, c)]), 0.01, 50.0) is none
 }
+
+// The claims repeat the code's formulas, so this judges the answer without them. It puts T and S
+// back into the Cooper-Jacob equation. Only the least-squares line leaves errors that add up to
+// zero, and have no trend in time.
+test "T and S predict the drawdowns as closely as any line can" (
+  rate: PumpingRate,
+  distance: Metres,
+  noise: [i8; 8],
+) {
+  noisy = List.filled_by(each(3, 4, 8), i => Reading {
+    elapsed_s: 100.0 * F64(i + 1).powi(3),
+    drawdown_m: F64(i + 1).ln() + F64(noise[i]) / 1000.0,
+  })
+
+  line = line_through(noisy, rate, distance) else panic("the noise is too small to level the line")
+  var total = 0.0, trend = 0.0
+  for Reading { elapsed_s, drawdown_m } in noisy {
+    u = distance * distance * line.storativity / (4.0 * line.transmissivity_m2_s * elapsed_s)
+    predicted = rate / (4.0 * pi * line.transmissivity_m2_s) * (0.5625 / u).ln()
+    total += drawdown_m - predicted
+    trend += (drawdown_m - predicted) * elapsed_s.ln()
+  }
+
+  expect total.abs() <= 1e-10 and trend.abs() <= 1e-10
+}
