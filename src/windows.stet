@@ -26,18 +26,25 @@ pub fn fit(measured: Measurements, window: Window) -> Line {
   claim if succeeds { is_sound(measured, window, result) }
 
   // A good window is never refused.
-  claim if is_run_in(measured, window) and trial_line(measured, window) is some(line) {
+  claim if is_run_in(measured, window) and line_of(measured, window) is some(line) {
     if is_all_late(measured, window, line) { succeeds }
   }
 
   // A window that's too early is refused as such, and the point that's named is the earliest.
-  claim if is_run_in(measured, window) and trial_line(measured, window) is some(line) {
+  claim if is_run_in(measured, window) and line_of(measured, window) is some(line) {
     if not is_all_late(measured, window, line) {
       fails Refusal.too_early(early)
         and early.trial == line
         and is_earliest_late(measured, window.first_reading, line, early.earliest_kept)
     }
   }
+
+  // Any other refusal gives a true reason.
+  claim (fails Refusal.no_such_reading) == not has_both_ends(measured, window)
+  claim (fails Refusal.too_short)
+    == (has_both_ends(measured, window) and not is_run_in(measured, window))
+  claim (fails Refusal.no_line)
+    == (is_run_in(measured, window) and line_of(measured, window) is none)
 
   (first, last) = (window.first_reading, window.last_reading)
   all = measured.series.readings
@@ -60,19 +67,34 @@ fn trial_line(measured: Measurements, window: Window) -> Line? {
 }
 
 // ## The rules
-// These repeat the formula and the limits on purpose, so that a slip above fails the proof.
+// These repeat the formula, the limits and the choice of readings on purpose, so that a slip
+// above fails the proof.
 
 // What every saved fit has to meet.
 pub spec fn is_sound(measured: Measurements, window: Window, line: Line) -> Bool {
   is_run_in(measured, window)
-    and trial_line(measured, window) == some(line)
+    and line_of(measured, window) == some(line)
     and is_all_late(measured, window, line)
+}
+
+spec fn has_both_ends(measured: Measurements, window: Window) -> Bool {
+  count = measured.series.readings.size
+  1 <= window.first_reading <= count and 1 <= window.last_reading <= count
 }
 
 spec fn is_run_in(measured: Measurements, window: Window) -> Bool {
   1 <= window.first_reading
     and window.first_reading + 2 <= window.last_reading
     and window.last_reading <= measured.series.readings.size
+}
+
+// The line through just the window's readings, at this upload's own rate and distance. What
+// `line_through` returns is settled by its own claims.
+spec fn line_of(measured: Measurements, window: Window) -> Line? {
+  if not is_run_in(measured, window) { return none }
+  up_to_last = measured.series.readings[..window.last_reading]
+  points = up_to_last[window.first_reading - 1..]
+  jacob.line_through(points, measured.pumping_rate_m3_s, measured.distance_m)
 }
 
 spec fn is_late(measured: Measurements, number: Int, line: Line) -> Bool {
