@@ -104,14 +104,13 @@ fn try_window(locked: Locked, target: Target, window: Window, analyst: Str) -> w
 
   measured = upload.measurements()
   line = windows.fit(measured, window) catch refusal { fail rejection_for(refusal, measured) }
-  first = measured.series.readings[window.first_reading - 1]
   well_state.Fit {
     upload: number,
     window,
-    from_s: first.elapsed_s,
+    from_s: measured.series.readings[window.first_reading - 1].elapsed_s,
     to_s: measured.series.readings[window.last_reading - 1].elapsed_s,
     line,
-    largest_u: windows.u_at(first, measured.distance_m, line),
+    largest_u: windows.largest_u(measured, window, line),
     fitted_by: analyst,
   }
 }

@@ -32,6 +32,10 @@ pub data Upload is Row {
 }
 
 pub fn Upload.measurements(self) -> Measurements {
+  // The claims on a fit see its upload through this function.
+  claim result.pumping_rate_m3_s == @pumping_rate_m3_s and result.distance_m == @distance_m
+  claim identical(result.series, @series.value)
+
   Measurements {
     pumping_rate_m3_s: @pumping_rate_m3_s,
     distance_m: @distance_m,
@@ -88,6 +92,13 @@ fn keep_rules<E>(
     target.upload == some(fit.upload)
       and locked.upload is some(upload)
       and windows.is_sound(upload.measurements(), fit.window, fit.line)
+  }
+
+  // It shows the times of its window's two ends, and the largest u between them.
+  claim if succeeds and (old locked).fit is none and locked.fit is some(fit) {
+    locked.upload is some(upload)
+      and windows.spans(upload.measurements(), fit.window, fit.from_s, fit.to_s)
+      and windows.is_largest_u(upload.measurements(), fit.window, fit.line, fit.largest_u)
   }
 
   // Only a fit of this well's current upload is ever adopted.

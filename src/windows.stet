@@ -3,7 +3,7 @@
 import json { Json }
 import sql { Row }
 import ./jacob { Line }
-import ./readings { Measurements, Metres, Reading }
+import ./readings { Measurements, Metres, Reading, Seconds }
 
 const max_u = 0.01
 const min_readings = 3
@@ -61,6 +61,21 @@ pub fn fit(measured: Measurements, window: Window) -> Line {
   fail Refusal.too_early(TooEarly { trial, earliest_kept: skipped.map(count => first + count) })
 }
 
+// u falls as time goes on, so it's largest at a window's first reading.
+pub fn largest_u(measured: Measurements, window: Window, line: Line) -> F64 {
+  claim if is_run_in(measured, window) { is_largest_u(measured, window, line, result) }
+
+  (all, r) = (measured.series.readings, measured.distance_m)
+  first = all[window.first_reading - 1]
+  prove every i in window.first_reading - 1..all.size {
+    u_of(r, line, all[i].elapsed_s) <= u_of(r, line, first.elapsed_s)
+  } by {
+    u_falls(r, line, first.elapsed_s, all[i].elapsed_s)
+  }
+
+  u_at(first, r, line)
+}
+
 fn trial_line(measured: Measurements, window: Window) -> Line? {
   points = measured.series.readings[window.first_reading - 1..window.last_reading]
   jacob.line_through(points, measured.pumping_rate_m3_s, measured.distance_m)
@@ -75,6 +90,22 @@ pub spec fn is_sound(measured: Measurements, window: Window, line: Line) -> Bool
   is_run_in(measured, window)
     and line_of(measured, window) == some(line)
     and is_all_late(measured, window, line)
+}
+
+pub spec fn spans(measured: Measurements, window: Window, from_s: F64, to_s: F64) -> Bool {
+  is_run_in(measured, window)
+    and from_s == measured.series.readings[window.first_reading - 1].elapsed_s
+    and to_s == measured.series.readings[window.last_reading - 1].elapsed_s
+}
+
+// One of the window's readings has this u, and none has more.
+pub spec fn is_largest_u(measured: Measurements, window: Window, line: Line, u: F64) -> Bool {
+  if not is_run_in(measured, window) { return false }
+  (all, r) = (measured.series.readings, measured.distance_m)
+  (any i in window.first_reading - 1..window.last_reading { u_of(r, line, all[i].elapsed_s) == u })
+    and every i in window.first_reading - 1..window.last_reading {
+      u_of(r, line, all[i].elapsed_s) <= u
+    }
 }
 
 spec fn has_both_ends(measured: Measurements, window: Window) -> Bool {
@@ -99,8 +130,11 @@ spec fn line_of(measured: Measurements, window: Window) -> Line? {
 
 spec fn is_late(measured: Measurements, number: Int, line: Line) -> Bool {
   reading = measured.series.readings.get(number - 1) else return false
-  r = measured.distance_m
-  r * r * line.storativity / (4.0 * line.transmissivity_m2_s * reading.elapsed_s) <= 0.01
+  u_of(measured.distance_m, line, reading.elapsed_s) <= 0.01
+}
+
+spec fn u_of(r: F64, line: Line, t: F64) -> F64 {
+  r * r * line.storativity / (4.0 * line.transmissivity_m2_s * t)
 }
 
 spec fn is_all_late(measured: Measurements, window: Window, line: Line) -> Bool {
@@ -116,4 +150,41 @@ spec fn is_earliest_late(measured: Measurements, first: Int, line: Line, named: 
       not is_late(measured, number, line)
     }
   }
+}
+
+// ## Why u falls with time
+// Rounding can make two values equal, but never swaps their order. The prover doesn't follow ranges
+// as wide as an Estimate's, so the products are bounded by hand.
+
+proof fn u_falls(r: Metres, line: Line, earlier: Seconds, later: Seconds) {
+  require earlier <= later
+
+  claim u_of(r, line, later) <= u_of(r, line, earlier)
+
+  product_rises(4.0, 4.0, 1e-100, line.transmissivity_m2_s)
+  product_rises(4.0, 4.0, line.transmissivity_m2_s, 1e100)
+  factor = 4.0 * line.transmissivity_m2_s
+  product_rises(1e-100, factor, 0.001, earlier)
+  product_rises(factor, factor, earlier, later)
+  product_rises(factor, 1e101, later, 1e10)
+
+  prove 1e-7 <= r * r <= 1e13
+  product_rises(1e-7, r * r, 1e-100, line.storativity)
+  product_rises(r * r, 1e13, line.storativity, 1e100)
+  quotient_falls(r * r * line.storativity, factor * earlier, factor * later)
+}
+
+proof fn product_rises(a: F64, b: F64, x: F64, y: F64) {
+  require 1e-110 <= a <= b <= 1e110, 1e-110 <= x <= y <= 1e110
+
+  claim a * x <= b * y
+
+  prove a * x <= a * y
+  prove a * y <= b * y
+}
+
+proof fn quotient_falls(dividend: F64, less: F64, more: F64) {
+  require 1e-110 <= dividend <= 1e120, 1e-110 <= less <= more <= 1e120
+
+  claim dividend / more <= dividend / less
 }
