@@ -32,7 +32,10 @@ fn add_upload(member: Member, edit tx: Tx, well_id: Int, new: NewUpload) -> Crea
   // The transaction is serializable, so it runs again if another upload takes this number first.
   number = (wells.find_well(member, edit tx, well_id).current_upload else 0) + 1
   well_state.change(edit tx, member, Target { well_id, upload: number }, (locked, target) => {
-    if locked.upload is not none { panic("an upload is numbered after the well's current one") }
+    if target.upload != (locked.well.current_upload else 0) + 1 or locked.upload is not none {
+      panic("an upload is numbered after the well's current one")
+    }
+
     locked.upload = Upload {
       pumping_rate_m3_s: new.pumping_rate_m3_s,
       distance_m: new.distance_m,

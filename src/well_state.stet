@@ -101,6 +101,11 @@ fn keep_rules<E>(
       and windows.is_largest_u(upload.measurements(), fit.window, fit.line, fit.largest_u)
   }
 
+  // A new fit is of the current upload.
+  claim if succeeds and (old locked).fit is none and locked.fit is some(fit) {
+    locked.well.current_upload == some(fit.upload)
+  }
+
   // Only a fit of this well's current upload is ever adopted.
   claim if succeeds and locked.well.adopted_fit_id is some(id) {
     (old locked).well.adopted_fit_id == some(id)
@@ -114,9 +119,20 @@ fn keep_rules<E>(
     locked.well.adopted_fit_id is none
   }
 
-  // Every new upload becomes the current one, so none gets past the last rule.
+  // Every new upload becomes the current one, so none gets past the last rule. It takes the next
+  // number, and nothing else moves `current_upload`, so the current upload is always the newest.
   claim if succeeds and (old locked).upload is none and locked.upload is not none {
-    locked.well.current_upload == target.upload and locked.well.adopted_fit_id is none
+    locked.well.current_upload == target.upload
+      and locked.well.adopted_fit_id is none
+      and target.upload is some(number)
+      and number == ((old locked).well.current_upload else 0) + 1
+  } else if succeeds {
+    locked.well.current_upload == (old locked).well.current_upload
+  }
+
+  // A new upload shows how many readings it has.
+  claim if succeeds and (old locked).upload is none and locked.upload is some(upload) {
+    upload.reading_count == upload.series.value.readings.size
   }
 
   edit_rows(edit locked, target)
