@@ -48,7 +48,7 @@ data Membership is Row { role: Role }
 type Memberships = tables.Seats<Membership>
 
 // A caller who belongs to the project in the path. Anyone else gets 404.
-pub check Member { project: owned.Tenant, pub readonly name: Text, role: Role }
+pub check Member { project: owned.Tenant, pub readonly name: Text, pub readonly role: Role }
 
 data InProject { project: Text }
 
@@ -61,6 +61,12 @@ pub Member is verbs.Caller<Text> {
   }
 }
 
+pub fn Member.must_lead(self) {
+  claim succeeds == (@role is :lead)
+
+  if @role is not :lead { fail error.forbidden("only a lead may do that") }
+}
+
 // A member whose role is lead. The other members get 403.
 pub check Lead { pub readonly member: Member }
 
@@ -70,8 +76,9 @@ pub Lead is verbs.Caller<Text> {
   fn admit(take by: SignedIn<Text>, given: InProject, edit tx: Tx) -> Lead {
     // Without the lock, each statement would check the role again, so a lead couldn't step down.
     (project, membership) = Memberships.admit_in(edit tx, by.owner(), given.project, lock: true)
-    if membership.role is not :lead { fail error.forbidden("only a lead may do that") }
-    Lead { member: Member { project, name: by.id, role: :lead } }
+    member = Member { project, name: by.id, role: membership.role }
+    member.must_lead()
+    Lead { member }
   }
 }
 

@@ -84,9 +84,9 @@ fn add_fit(member: Member, edit tx: Tx, well_id: Int, new: NewFit) -> Verdict {
     edit tx,
     member,
     Target { well_id, upload: new.upload, fit_id },
-    (locked, target) => {
+    (locked, target, by) => {
       if locked.fit is not none { panic("a new id has no fit yet") }
-      locked.fit = try_window(locked, target, window, member.name)
+      locked.fit = try_window(locked, target, window, by.name)
     },
   ) catch Rejection(rejection) {
     return :rejected(rejection)

@@ -31,7 +31,7 @@ fn add_upload(member: Member, edit tx: Tx, well_id: Int, new: NewUpload) -> Crea
 
   // The transaction is serializable, so it runs again if another upload takes this number first.
   number = (wells.find_well(member, edit tx, well_id).current_upload else 0) + 1
-  well_state.change(edit tx, member, Target { well_id, upload: number }, (locked, target) => {
+  well_state.change(edit tx, member, Target { well_id, upload: number }, (locked, target, by) => {
     if target.upload != (locked.well.current_upload else 0) + 1 or locked.upload is not none {
       panic("an upload is numbered after the well's current one")
     }
@@ -41,7 +41,7 @@ fn add_upload(member: Member, edit tx: Tx, well_id: Int, new: NewUpload) -> Crea
       distance_m: new.distance_m,
       series: json.AsText(series),
       reading_count: series.readings.size,
-      uploaded_by: member.name,
+      uploaded_by: by.name,
     }
 
     locked.well.current_upload = target.upload

@@ -76,7 +76,8 @@ fn fit_table(edit fit: Fit?, edit tables: db_group.Tables) {
 fn keep_rules<E>(
   edit locked: Locked,
   target: Target,
-  edit_rows: pure fn(edit Locked, Target) fails E | error.Error,
+  member: Member,
+  edit_rows: pure fn(edit Locked, Target, Member) fails E | error.Error,
 ) {
   // An upload is final, since fits refer to its readings.
   claim if succeeds and (old locked).upload is not none {
@@ -135,16 +136,36 @@ fn keep_rules<E>(
     upload.reading_count == upload.series.value.readings.size
   }
 
-  edit_rows(edit locked, target)
+  // Only a lead adopts a fit, and the well names that lead. Only a lead or a new upload withdraws
+  // it.
+  claim if succeeds and locked.well != (old locked).well {
+    if locked.well.adopted_fit_id is not none {
+      member.role is :lead and locked.well.adopted_by == some(member.name)
+    } else {
+      locked.well.adopted_by is none
+        and (member.role is :lead or ((old locked).upload is none and locked.upload is not none))
+    }
+  }
+
+  // Nobody saves an upload or a fit in a colleague's name.
+  claim if succeeds and (old locked).upload is none and locked.upload is some(upload) {
+    upload.uploaded_by == member.name
+  }
+
+  claim if succeeds and (old locked).fit is none and locked.fit is some(fit) {
+    fit.fitted_by == member.name
+  }
+
+  edit_rows(edit locked, target, member)
 }
 
-// Fails with 404 if the member's project has no such well. `edit_rows` is given the target again,
-// and should take the rows' keys from that, since it's the copy that the proof knows about.
+// Fails with 404 if the member's project has no such well. `edit_rows` is given the target and the
+// member again, and should use those, since they're the copies that the proof knows about.
 pub fn change<E>(
   edit tx: Tx,
   member: Member,
   target: Target,
-  edit_rows: pure fn(edit Locked, Target) fails E | error.Error,
+  edit_rows: pure fn(edit Locked, Target, Member) fails E | error.Error,
 ) {
   owned = access.well_tables(member)
   well_id = "{target.well_id}"
@@ -161,6 +182,6 @@ pub fn change<E>(
         groups.add(owned.key([well_id, "{id}"]), edit locked.fit, fit_table, _ => true)
       }
     },
-    locked => keep_rules(edit locked, target, edit_rows),
+    locked => keep_rules(edit locked, target, member, edit_rows),
   )
 }
