@@ -173,5 +173,12 @@ pub Migrations is db.Schema {
       "(select count(*) from saved_search s where s.analyst = new.analyst) <= 1000",
       message: "an analyst can save up to 1,000 searches",
     ),
+    // Colleagues rely on what's been saved, so no statement may change or remove it.
+    db_rules.on_update("upload_is_final", "upload", "false").ignorable(),
+    db_rules.on_delete("upload_is_kept", "upload", "false").ignorable(),
+    db_rules.on_update("fit_is_final", "fit", "false").ignorable(),
+    db_rules.on_delete("fit_is_kept", "fit", "false").ignorable(),
+    db_rules.on_update("comment_is_final", "comment", "false").ignorable(),
+    db_rules.on_delete("comment_is_kept", "comment", "false").ignorable(),
   ]
 }

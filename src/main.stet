@@ -19,7 +19,22 @@ import ./fits
 import ./projects
 import ./search
 import ./uploads
+import ./well_state
 import ./wells
+
+// Only these write to the database, so a new route can't go round the rules of `well_state.change`.
+// Of the others, only `add_well` touches a well's tables, and it sets just a name and an aquifer.
+claim never uses Db.write except [
+  well_state.change,
+  accounts.add_account,
+  projects.add_project,
+  projects.set_member,
+  projects.remove_member,
+  wells.add_well,
+  comments.add_comment,
+  search.save_search,
+  search.delete_search,
+]
 
 fn add_routes(edit router: http.Router<Text>) {
   accounts.add_routes(edit router)

@@ -2,6 +2,7 @@
 import error
 import json
 import keys { FakeKeys }
+import sql
 import tasks
 import server/access_test { Customer }
 import server/db { Schema }
@@ -388,6 +389,29 @@ test "a fit's comments are listed in order, with their authors" {
     expect listed.int_at("items.size") == 2 and listed.text_at("items.0.author") == "ann"
     expect listed.text_at("items.1.body") == "The slope doesn't change."
     expect bo.get("{other}/comments").int_at("items.size") == 0
+  })
+}
+
+fn rule_broken_by(statement: sql.Statement) -> Text {
+  _ = db.execute(statement) catch error.Error(e) { return "{e.log_tag()}" }
+  "none"
+}
+
+test "the database itself refuses to change or remove an upload, a fit or a comment" {
+  with_team(Team { bo, project, well, .. } => {
+    // Nothing refers to the first upload or the second fit, so no foreign key protects them.
+    _ = bo.post("{well}/uploads", upload_body())
+    _ = comment(bo, "{project}/fits/{try_fit(bo, well, 4, upload: 2).int_at("id")}", "Good")
+    _ = try_fit(bo, well, 5, upload: 2)
+
+    with db.Pool = db.new_pool(), db.Db = test_db.of_scene() {
+      expect rule_broken_by("update upload set distance_m = 5") == "upload_is_final"
+      expect rule_broken_by("delete from upload where number = 1") == "upload_is_kept"
+      expect rule_broken_by("update fit set storativity = 1") == "fit_is_final"
+      expect rule_broken_by("delete from fit where from_s > 600") == "fit_is_kept"
+      expect rule_broken_by("update comment set body = 'Bad'") == "comment_is_final"
+      expect rule_broken_by("delete from comment") == "comment_is_kept"
+    }
   })
 }
 
