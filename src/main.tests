@@ -6,7 +6,9 @@ import sql
 import tasks
 import server/access_test { Customer }
 import server/db { Schema }
-import server/scenarios { Reply, TestClient, anonymous, as_user, day, kill, start, wait }
+import server/scenarios {
+  Reply, TestClient, anonymous, as_user, day, kill, power_loss, start, wait,
+}
 import server/test_db
 import ./readings { Reading }
 
@@ -71,6 +73,19 @@ test "a session outlasts a long weekend, but not an idle week" {
     expect ann.delete("/session").status() == 204
     restart_after(day * 4)
     expect bo.delete("/session").status() == 401
+  })
+}
+
+test "a session that's used every week still ends after 30 days" {
+  with_server(() => {
+    ann = sign_up("ann")
+    for pause in [day * 7 - 1h, day * 7 - 1h, day * 7 - 1h, day * 7 - 1h, day * 2 + 3h] {
+      restart_after(pause)
+      expect ann.get("/projects").status() == 200
+    }
+
+    restart_after(2h)
+    expect ann.get("/projects").status() == 401
   })
 }
 
@@ -496,6 +511,49 @@ test "a search is saved only if it can be run, and its name is free" {
     expect save_search(ann, "Deep", "is_adopted", "depth").status() == 400
     expect save_search(ann, "Deep", "is_adopted").status() == 201
     expect save_search(ann, "Deep", "is_current").status() == 409
+  })
+}
+
+// ## The next day
+
+test "all of a team's work is as they left it, the day after a power failure" {
+  with_team(Team { ann, bo, project, well } => {
+    earlier = "{project}/fits/{try_fit(bo, well, 4).int_at("id")}"
+    _ = comment(ann, earlier, "The logger drifted.")
+    _ = bo.post("{well}/uploads", upload_body(slope: 0.6))
+    fit_id = try_fit(bo, well, 4, upload: 2).int_at("id")
+    _ = adopt(ann, well, fit_id)
+    saved = "/searches/{save_search(bo, "Adopted", "is_adopted", "well").int_at("id")}"
+
+    paths = [
+      "/projects",
+      "{project}/members",
+      well,
+      "{well}/uploads",
+      "{well}/uploads/1",
+      "{well}/uploads/2",
+      "{well}/fits",
+      "{earlier}/comments",
+      "/searches",
+      "{saved}/fits",
+    ]
+    before = paths.map(path => bo.get(path).body)
+    power_loss()
+    wait(day)
+    start([])
+
+    for i, path in paths {
+      expect bo.get(path).status() == 200 and bo.get(path).body == before[i]
+    }
+
+    expect bo.get(well).int_at("adopted_fit_id") == fit_id
+    expect bo.get(well).text_at("adopted_by") == "ann"
+    expect bo.get("{earlier}/comments").text_at("items.0.body") == "The logger drifted."
+    expect bo.get("{saved}/fits").int_at("items.0.id") == fit_id
+
+    // They can carry on from there, in the same roles.
+    next = try_fit(bo, well, 5, upload: 2).int_at("id")
+    expect adopt(bo, well, next).status() == 403 and adopt(ann, well, next).status() == 200
   })
 }
 
