@@ -476,6 +476,75 @@ test "a search is sorted and paged" {
   })
 }
 
+// Returns each value that a fit shows, by the name that a search uses.
+fn values_of(fit: json.Node) -> Map<Text, Text> {
+  var values = Map<Text, Text>()
+  for json.Member { name, value } in fit.entries() {
+    if value.as_object() is none {
+      values[name] = value.json()
+    } else {
+      for inner in value.entries() { values[inner.name] = inner.value.json() }
+    }
+  }
+
+  values
+}
+
+fn fits_in(page: Reply) -> List<Map<Text, Text>> {
+  expect page.status() == 200
+  json.parse(page.body).at("items").list(f: values_of)
+}
+
+// Gives the team five fits, which differ in every field, and returns them newest first.
+fn add_varied_fits(team: Team) -> List<Map<Text, Text>> {
+  add_three_fits(team)
+  well = add_well(team.bo, team.project, "P90")
+  _ = team.bo.post("{well}/uploads", upload_body(slope: 0.7))
+  _ = try_fit(team.bo, well, 5)
+  _ = team.bo.post("{well}/uploads", upload_body(times + [9000.5]).replace(":50,", ":9e5,"))
+  _ = try_fit(team.bo, well, 6, 8, upload: 2)
+  fits_in(team.ann.get("/fits"))
+}
+
+// The fields come from the reply, so this also covers one that's added later.
+test "a fit is found by each value that it shows" {
+  with_team(team => {
+    all = add_varied_fits(team)
+    expect all.size == 5 and all[0].size == 19
+    for fit in all {
+      for name, value in fit {
+        literal = if name == "fitted_at" { value.trim_chars("\"") } else { value[..] }
+        expect fits_in(search_by(team.ann, "{name} = {literal}"))
+          == all.filter(other => other[name] == value)
+        expect fits_in(search_by(team.ann, "{name} != {literal}"))
+          == all.filter(other => other[name] != value)
+      }
+    }
+  })
+}
+
+// Numbers are compared as numbers. Texts, times and Bools are in the order of their JSON.
+fn is_in_order(a: Str, b: Str) -> Bool {
+  if a.to_float() is some(x) and b.to_float() is some(y) { x <= y } else { a <= b }
+}
+
+test "fits are sorted by each value that they show, and paging loses none" {
+  with_team(team => {
+    all = add_varied_fits(team)
+    for name, _ in all[0] {
+      expect all.any(fit => fit[name] != all[0][name])
+      var page = team.ann.get("/fits?sort={name}&limit=2"), found = fits_in(page)
+      for _ in 0..2 {
+        page = team.ann.get("/fits?sort={name}&limit=2&after={page.text_at("next")}")
+        found.append(fits_in(page))
+      }
+
+      expect found.size == 5 and all.all(fit => found.has(fit))
+      for i in 1..5 { expect is_in_order(found[i - 1][name], found[i][name]) }
+    }
+  })
+}
+
 test "a search reaches only the projects that the caller is in" {
   with_team(team => {
     add_three_fits(team)
