@@ -746,6 +746,133 @@ test "all of a team's work is as they left it, the day after a power failure" {
   })
 }
 
+// ## A plain model
+// The proofs would pass a server that refused everything, and they trust `well_state.change` to
+// load and save the right rows. This checks both, on two wells, while Bo's role comes and goes.
+
+type Person = ann | bo
+type Bore = p30 | p90
+type Seat = analyst | lead | outsider
+
+type Step =
+  | upload(Person, Bore)
+  | fit(Person, Bore, is_early: Bool, is_outdated: Bool)
+  | adopt(Person, Bore, age: u8)
+  | withdraw(Person, Bore)
+  | seat_bo(Seat)
+  | restart
+
+type Steps = List<Step> where it.size <= 24
+
+data ModelWell { path: Text, uploads: Int = 1, adopted: (Int, Person)? = none }
+data ModelFit { id: Int, bore: Bore, upload: Int, by: Person }
+data Model { wells: [ModelWell; 2], fits: List<ModelFit> = [], bo: Seat = :analyst }
+
+// Each upload has a slope of its own, so a fit's line shows which one it came from.
+fn slope_for(bore: Bore, upload: Int) -> F64 { 0.5 * F64(upload) + 0.1 * F64(Int(bore)) }
+
+fn Team.client(self, who: Person) -> read TestClient {
+  if who is :ann { @ann } else { @bo }
+}
+
+// Returns the status that `who` is refused with, if they may not act.
+fn Model.refusal(self, who: Person, needs_lead: Bool = false) -> Int? {
+  if who is :ann or @bo is :lead { return none }
+  if @bo is :outsider { 404 } else if needs_lead { 403 } else { none }
+}
+
+// Takes the step on the server and in the model, and compares the statuses.
+fn Model.take_step(edit self, team: Team, step: Step) {
+  match step {
+    :upload(who, bore) => {
+      expected = @refusal(who) else 201
+      edit well = @wells[Int(bore)]
+      body = upload_body(slope: slope_for(bore, well.uploads + 1))
+      expect team.client(who).post("{well.path}/uploads", body).status() == expected
+      if expected == 201 {
+        well.uploads += 1
+        well.adopted = none
+      }
+    }
+    :fit(who, bore, is_early, is_outdated) => {
+      well = @wells[Int(bore)]
+      upload = if is_outdated { 1 } else { well.uploads }
+      verdict = if upload < well.uploads { 409 } else if is_early { 422 } else { 201 }
+      expected = @refusal(who) else verdict
+      reply = try_fit(team.client(who), well.path, if is_early { 3 } else { 4 }, upload: upload)
+      expect reply.status() == expected
+      if expected == 201 {
+        @fits.insert(0, ModelFit { id: reply.int_at("id"), bore, upload, by: who })
+      }
+    }
+    :adopt(who, bore, age) => {
+      fit = @fits[Int(age) % @fits.size]
+      uploads = @wells[Int(bore)].uploads
+      verdict = if fit.bore != bore { 404 } else if fit.upload < uploads { 409 } else { 200 }
+      expected = @refusal(who, needs_lead: true) else verdict
+      expect adopt(team.client(who), @wells[Int(bore)].path, fit.id).status() == expected
+      if expected == 200 { @wells[Int(bore)].adopted = (fit.id, who) }
+    }
+    :withdraw(who, bore) => {
+      expected = @refusal(who, needs_lead: true) else 204
+      expect team.client(who).delete("{@wells[Int(bore)].path}/adoption").status() == expected
+      if expected == 204 { @wells[Int(bore)].adopted = none }
+    }
+    :seat_bo(:outsider) => {
+      expected = if @bo is :outsider { 404 } else { 204 }
+      expect team.ann.delete("{team.project}/members/bo").status() == expected
+      @bo = :outsider
+    }
+    :seat_bo(seat) => {
+      expect set_role(team.ann, team.project, "bo", seat.name).status() == 204
+      @bo = seat
+    }
+    :restart => restart_after(1h)
+  }
+}
+
+fn Model.compare(self, team: Team) {
+  for well in @wells {
+    shown = team.ann.get(well.path)
+    expect shown.int_at("current_upload") == well.uploads
+    expect shown.json_at("adopted_fit_id") == json.encode(well.adopted.map(((id, _)) => id))
+    expect shown.json_at("adopted_by") == json.encode(well.adopted.map(((_, by)) => by.name))
+  }
+
+  listed = team.ann.get("/fits")
+  expect listed.int_at("items.size") == @fits.size
+  expect team.bo.get("/fits").int_at("items.size") == if @bo is :outsider { 0 } else { @fits.size }
+  for i, fit in @fits {
+    well = @wells[Int(fit.bore)]
+    is_adopted = well.adopted is some((id, _)) and id == fit.id
+    expect listed.int_at("items.{i}.id") == fit.id
+    expect listed.text_at("items.{i}.fitted_by") == fit.by.name
+    expect is_close(listed, "items.{i}.line.slope_m", slope_for(fit.bore, fit.upload))
+    expect listed.json_at("items.{i}.is_current") == "{fit.upload == well.uploads}"
+    expect listed.json_at("items.{i}.is_adopted") == "{is_adopted}"
+  }
+}
+
+test "uploads, fits and adoptions agree with a plain model" (steps: Steps) {
+  set_time_limit(120s)
+  with_team(team => {
+    p90 = add_well(team.ann, team.project, "P90")
+    _ = team.ann.post("{p90}/uploads", upload_body(slope: slope_for(:p90, 1)))
+    var model = Model { wells: [ModelWell { path: team.well }, ModelWell { path: p90 }] }
+
+    // Each well starts with an adopted fit, so that even a short run has one to lose.
+    for bore in Bore.all {
+      model.take_step(team, :fit(:bo, bore, is_early: false, is_outdated: false))
+      model.take_step(team, :adopt(:ann, bore, age: 0))
+    }
+
+    for step in steps {
+      model.take_step(team, step)
+      model.compare(team)
+    }
+  })
+}
+
 // ## Access
 
 fn set_up_team(name: Str) -> Customer {
