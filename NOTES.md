@@ -1,6 +1,7 @@
 # Notes
 
 ## Open questions
+- **May outsiders know how busy the service is?** The ids of wells, fits, comments and saved searches are counted across all projects. So from the gaps in their own, anyone can tell how many others have been added or tried, though not by whom or what they hold. SPEC.md doesn't ask to hide that, and doing so would change the ids and the order of lists, so it stays.
 - **Where does the pumping rate come from?** Transmissivity needs it, and SPEC.md doesn't list it. Each upload carries it, beside the distance, so a wrong rate is corrected as a wrong reading is. A pumping test has no record of its own: a bore that's watched in two tests is entered as two wells.
 - **What if no point of a rejected window can be kept?** The reply names the first later reading that's late enough, or null if the upload has none.
 - **Who may join?** Anyone who can reach the service may sign up and start a project, and sees nothing of another until its lead adds them. A lead adds a colleague by name, with no invitation to accept.

@@ -6,10 +6,12 @@ import sql
 import tasks
 import server/access_test { Customer }
 import server/db { Schema }
+import server/request_search
 import server/scenarios {
   Reply, TestClient, anonymous, as_user, day, kill, power_loss, start, wait,
 }
 import server/test_db
+import server/two_worlds
 import ./readings { Reading }
 
 with scenarios
@@ -587,7 +589,7 @@ test "a search is saved only if it can be run, and its name is free" {
 // Each of these leaves room for one more row, and then asks for two. A quota is counted apart for
 // each owner, so a neighbour still has room.
 
-fn add_rows(statement: sql.Statement) {
+fn run_sql(statement: sql.Statement) {
   with db.Pool = db.new_pool(), db.Db = test_db.of_scene() { _ = db.execute(statement) }
 }
 
@@ -597,7 +599,7 @@ fn is_over_quota(reply: Reply, message: Str) -> Bool {
 
 test "an analyst can start 1,000 projects" {
   with_team(Team { ann, bo, .. } => {
-    add_rows("""
+    run_sql("""
       with added as (
         insert into project (id, name, created_by)
         select n, n, 'ann' from generate_series(2, 999) n returning id)
@@ -612,7 +614,7 @@ test "an analyst can start 1,000 projects" {
 
 test "a project can have 10,000 wells" {
   with_team(Team { ann, project, .. } => {
-    add_rows("""
+    run_sql("""
       insert into well (project, name, aquifer)
       select project, n, aquifer from well, generate_series(2, 9999) n
       """)
@@ -641,7 +643,7 @@ test "a well can have 100 uploads, and a refused one leaves the adoption" {
 test "a well can have 10,000 fits" {
   with_team(Team { bo, project, well, .. } => {
     _ = try_fit(bo, well, 4)
-    add_rows("""
+    run_sql("""
       insert into fit (project, well_id, upload, first_reading, last_reading, from_s, to_s, slope_m,
         t0_s, transmissivity_m2_s, storativity, largest_u, fitted_by)
       select project, well_id, upload, first_reading, last_reading, from_s, to_s, slope_m,
@@ -661,7 +663,7 @@ test "a well can have 10,000 fits" {
 test "a fit can have 1,000 comments, even if two analysts race for the last" {
   with_team(Team { ann, bo, project, well } => {
     fit = "{project}/fits/{try_fit(bo, well, 4).int_at("id")}"
-    add_rows("""
+    run_sql("""
       insert into comment (project, fit_id, author, body)
       select project, id, 'bo', n from fit, generate_series(1, 999) n
       """)
@@ -675,7 +677,7 @@ test "a fit can have 1,000 comments, even if two analysts race for the last" {
 
 test "an analyst can save 1,000 searches, and deleting one makes room" {
   with_team(Team { ann, bo, .. } => {
-    add_rows("""
+    run_sql("""
       insert into saved_search (analyst, name, filter, sort)
       select 'ann', n, '', '' from generate_series(1, 999) n
       """)
@@ -907,4 +909,50 @@ test "each route keeps teams apart" {
     // An analyst may work in several teams, so a lead can add anyone by name.
     :shared_input("PUT /projects/:project/members/:name", "name"),
   ])
+}
+
+test "no request makes the server fail or panic" (seed: request_search.Seed) {
+  set_time_limit(5m)
+  request_search.run(with_server, seed, set_up_team, requests: 150)
+}
+
+// The access test knows a leak by a name or an id. The test below also sees one in a count, an
+// order or a refusal, since it compares all that outsiders are sent with the secret and without it.
+
+// Cy is in a project of her own, with the same names as the team's.
+fn add_rival() -> TestClient {
+  cy = sign_up("cy")
+  well = add_well(cy, add_project(cy))
+  _ = cy.post("{well}/uploads", upload_body())
+  _ = try_fit(cy, well, 4)
+  _ = save_search(cy, "Adopted", "is_adopted")
+  cy
+}
+
+// Ids are counted across the whole service, so a gap tells that someone has added a row (NOTES.md).
+// This makes the gaps the same in both worlds, and leaves all else to be compared.
+fn even_out_ids() {
+  run_sql("""
+    select setval('well_id_seq', 3), setval('fit_id_seq', 3), setval('comment_id_seq', 3),
+      setval('saved_search_id_seq', 3)
+    """)
+}
+
+test "an outsider can't tell what a team has done" {
+  set_time_limit(10m)
+  two_worlds.run(with_server, worlds => {
+    (ann, cy) = (sign_up("ann"), add_rival())
+    project = add_project(ann)
+    _ = worlds.secretly(owner: ann, outsiders: [cy, anonymous()], () => {
+      well = add_well(ann, project, "P90", "Chalk")
+      _ = ann.post("{well}/uploads", upload_body(slope: 0.6))
+      fit_id = try_fit(ann, well, 4).int_at("id")
+      _ = comment(ann, "{project}/fits/{fit_id}", "There's a boundary.")
+      _ = save_search(ann, "Chalk", "is_adopted")
+      adopt(ann, well, fit_id)
+    })
+
+    even_out_ids()
+    worlds.also_get(["/fits?filter=is_adopted", "/fits?sort=transmissivity_m2_s&limit=1"])
+  })
 }
