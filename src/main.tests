@@ -585,6 +585,46 @@ test "a search is saved only if it can be run, and its name is free" {
   })
 }
 
+// ## Limits on a field
+
+test "a text may be as long as its limit, and no longer" {
+  with_team(Team { bo, project, well, .. } => {
+    fit = "{project}/fits/{try_fit(bo, well, 4).int_at("id")}"
+    for (extra, status) in [(1, 400), (0, 201)] {
+      name = "é".repeat(100 + extra)
+      well_body = json.object().text("name", name).text("aquifer", "Sand").finish()
+      expect bo.post("{project}/wells", well_body).status() == status
+      expect comment(bo, fit, "é".repeat(4000 + extra)).status() == status
+      expect save_search(bo, "Long", "is_adopted".pad_end(2000 + extra)).status() == status
+      expect anonymous().post("/accounts", login("a".repeat(64 + extra))).status() == status
+      expect anonymous().post("/accounts", login("cy", "kq7#vz2m"[extra..])).status() == status
+    }
+  })
+}
+
+test "a measurement may be at either end of its range, and no further" {
+  with_team(Team { bo, well, .. } => {
+    ends = [
+      ("pumping_rate_m3_s", "1e-9", "0.9e-9"),
+      ("pumping_rate_m3_s", "1000", "1000.1"),
+      ("distance_m", "0.001", "0.0009"),
+      ("distance_m", "1e6", "1.1e6"),
+      ("elapsed_s", "0.001", "0.0009"),
+      ("elapsed_s", "1e10", "1.1e10"),
+      ("drawdown_m", "-1e4", "-1.1e4"),
+      ("drawdown_m", "1e4", "1.1e4"),
+    ]
+
+    ones = `{"pumping_rate_m3_s":1,"distance_m":1,"readings":[{"elapsed_s":1,"drawdown_m":1}]}`
+    for (field, end, beyond) in ends {
+      for (value, status) in [(end, 201), (beyond, 400)] {
+        body = ones.replace("{field}\":1", "{field}\":{value}")
+        expect bo.post("{well}/uploads", body).status() == status
+      }
+    }
+  })
+}
+
 // ## Quotas
 // Each of these leaves room for one more row, and then asks for two. A quota is counted apart for
 // each owner, so a neighbour still has room.
