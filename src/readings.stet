@@ -42,6 +42,7 @@ pub proof fn order_is_ignored(a: [Reading], b: [Reading]) {
 
   claim identical(Series.of(a), Series.of(b))
 
+  // Either both are refused or neither is, and distinct times have only one order.
   permutation_distinct(a, b, reading => reading.elapsed_s)
   if Series.of(a) is some(from_a) and Series.of(b) is some(from_b) {
     permutation_sorted(from_a.readings, from_b.readings, (x, y) => x.elapsed_s < y.elapsed_s)
