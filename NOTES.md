@@ -12,7 +12,7 @@
 3. A window is a run of at least three consecutive readings from one well, in time order, and all of them exist.
 4. A well has at most one adopted fit, which a lead chose, and which belongs to the well's current upload. A corrected upload withdraws the adoption.
 5. The same readings always give the same line, whatever order they came in.
-6. What a colleague saved is still there the next day: no upload or fit is ever changed or lost.
+6. What a colleague saved is still there the next day: no upload, fit or comment is ever changed or lost.
 7. Nobody outside my project sees or changes its work.
 
 ## Other rules
@@ -29,4 +29,4 @@
 - A saved search is private, and has a name that's unique among its owner's. It sees the projects that they belong to when it's run.
 - A session ends after 7 idle days, or 30 days in all. A password has at least 8 characters, and can't be changed or reset.
 - An analyst's name ignores case, begins with a letter, and has up to 64 ASCII letters, digits, dots, dashes and underscores. Other names have up to 100 characters, a comment 4,000, and a filter or a sort 2,000 bytes.
-- Quotas get 409: 1,000 projects started and 1,000 saved searches for an analyst, 10,000 wells for a project, 100 uploads and 10,000 fits for a well, and 1,000 comments for a fit. One address may sign up 100 times an hour.
+- Quotas get 409: 1,000 projects started and 1,000 saved searches for an analyst, 10,000 wells for a project, 100 uploads and 10,000 fits for a well, and 1,000 comments for a fit. One address may sign up 100 times at once and then 100 an hour, and gets 429 past that.
