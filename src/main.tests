@@ -468,6 +468,14 @@ test "fits are found by aquifer, well and transmissivity range" {
   })
 }
 
+test "an analyst's fits are found by the name that they signed up with" {
+  with_team(Team { ann, project, well, .. } => {
+    _ = try_fit(add_colleague(ann, project, "Dana"), well, 4)
+    expect wells_in(search_by(ann, `fitted_by = "Dana"`)) == "P30"
+    expect wells_in(search_by(ann, `fitted_by != "Dana"`)) == ""
+  })
+}
+
 test "a search is sorted and paged" {
   with_team(team => {
     add_three_fits(team)
