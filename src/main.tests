@@ -593,6 +593,61 @@ test "a search is saved only if it can be run, and its name is free" {
   })
 }
 
+// ## Spelling a name
+
+// Each bit of `capitals` chooses the case of one character.
+fn spelled(name: Str, capitals: u8) -> Text {
+  List
+    .filled_by(name.size, i => {
+      letter = name[i..i + 1]
+      if (capitals >> (i % 8)) & 1 == 1 { letter.upper_ascii() } else { letter.lower_ascii() }
+    })
+    .join("")
+}
+
+// The fields come from the reply, so this also covers a name that a fit comes to show later.
+test "an analyst's name means the same person everywhere, however it's capitalized" (
+  signed_up: u8,
+  typed: u8,
+) {
+  set_time_limit(120s)
+  with_team(Team { ann, bo, project, well } => {
+    name = spelled("dana.lee", typed)
+    _ = sign_up(spelled("dana.lee", signed_up))
+    expect anonymous().post("/accounts", login(name)).status() == 409
+    dana = as_user("dana").with_login(anonymous().post("/session", login(name)))
+    expect set_role(ann, project, name, "analyst").status() == 204
+
+    _ = try_fit(bo, well, 4)
+    _ = try_fit(dana, well, 5)
+    [by_dana, by_bo] = fits_in(ann.get("/fits")) else panic("there are two fits")
+    fields = by_dana.keys().filter(field => by_dana[field] == `"dana.lee"`)
+    expect not fields.is_empty()
+
+    comparisons = [
+      ("= '{name}'", by_dana),
+      ("!= '{name}'", by_bo),
+      ("in ('cy', '{name}')", by_dana),
+      ("not in ('cy', '{name}')", by_bo),
+      (">= '{name}'", by_dana),
+      ("< '{name}'", by_bo),
+      ("contains '{name}'", by_dana),
+    ]
+
+    for field in fields {
+      for (comparison, found) in comparisons {
+        filter = "{field} {comparison}"
+        expect fits_in(search_by(ann, filter)) == [found]
+        saved = save_search(ann, filter, filter).int_at("id")
+        expect fits_in(ann.get("/searches/{saved}/fits")) == [found]
+      }
+    }
+
+    expect dana.delete("{project}/members/{name}").status() == 204
+    expect dana.get(well).status() == 404
+  })
+}
+
 // ## Limits on a field
 
 test "a text may be as long as its limit, and no longer" {
