@@ -71,13 +71,19 @@ fn visible_fits(caller: SignedIn<Text>) -> db_query.Table {
       db_query.column("transmissivity_m2_s", :float),
       db_query.column("storativity", :float),
       db_query.column("largest_u", :float),
-      db_query.column("fitted_by", :text),
+      db_query.column<FitView>("fitted_by", :text)
+        .compared_by(db_query.column("fitted_by", :text), as_analyst_name),
       db_query.column("fitted_at", :time),
       db_query.column("is_current", :bool),
       db_query.column("is_adopted", :bool),
     ],
     rule: filters.everything(),
   )
+}
+
+// An analyst's name ignores case, and is stored in lower case.
+fn as_analyst_name(value: filters.Value) -> filters.Value {
+  if value is :text(name) { :text(name.lower_ascii()) } else { value }
 }
 
 // ## Saved searches
