@@ -1,10 +1,15 @@
 # Notes
 
 ## Open questions
+- **Should joining a project need consent?** Anyone who can reach the service may sign up and start a project, and a lead adds anyone by name. So a stranger can copy the names of my project, well and aquifer, adopt a false fit, and add me. That fit then shows in my searches, told apart only by its ids and `fitted_by`, and I could upload to their project by mistake. If they make me lead and leave, I can't leave until I make someone else lead. They see nothing of my own projects. The alternatives are invitations that have to be accepted, or a closed sign-up. Until then, let only trusted people reach the service.
+- **Which line decides "the earliest point that can be kept"?** It's the rejected window's trial line. A window from that point has a new line, so on textbook Theis readings it's often rejected in turn: one test named reading 11, and then 12, which passed. It can also be later than it need be, or leave fewer than three readings. The alternative is to refit from each later start, and name the first window that would be saved.
 - **May outsiders know how busy the service is?** The ids of wells, fits, comments and saved searches are counted across all projects. So from the gaps in their own, anyone can tell how many others have been added or tried, though not by whom or what they hold. SPEC.md doesn't ask to hide that, and doing so would change the ids and the order of lists, so it stays.
 - **Where does the pumping rate come from?** Transmissivity needs it, and SPEC.md doesn't list it. Each upload carries it, beside the distance, so a wrong rate is corrected as a wrong reading is. A pumping test has no record of its own: a bore that's watched in two tests is entered as two wells.
 - **What if no point of a rejected window can be kept?** The reply names the first later reading that's late enough, or null if the upload has none.
-- **Who may join?** Anyone who can reach the service may sign up and start a project, and sees nothing of another until its lead adds them. A lead adds a colleague by name, with no invitation to accept.
+- **Should an implausible line be refused?** Only u is judged. Drawdowns of 1.00, 1.00 and 1.01 m at 1, 2 and 3 minutes are saved with S = 2e-56, and a distance that's far too short can give S over 1. The alternative is a range for S, or a warning.
+- **Should wells be editable, and their names matched loosely?** A well's name and aquifer are kept and compared as typed. So "P30" and "P30 " are two wells, and a search for `aquifer = "Chalk"` misses a well entered under "chalk" or "Chalk ", which can't be mended. `contains` finds both.
+- **Is an identical upload a correction?** It counts as one, so sending it twice without an `idempotency-key` withdraws the adoption and outdates every fit. After 100 uploads, a well can't be corrected at all.
+- **How does someone recover an account?** They can't. A leaked password can't be changed, and if a project's only lead forgets theirs, nobody can adopt a fit or manage the team again.
 
 ## Rules that must always hold
 1. A saved fit holds no point whose u exceeds 0.01 under that fit's own transmissivity and storativity.
@@ -27,6 +32,6 @@
 - A project's last lead can't leave or step down. What someone saved stays when they leave.
 - Someone outside a project gets 404 for all of it. An analyst gets 403 for what only a lead may do.
 - A saved search is private, and has a name that's unique among its owner's. It sees the projects that they belong to when it's run.
-- A session ends after 7 idle days, or 30 days in all. A password has at least 8 characters, and can't be changed or reset.
+- A session ends after 7 idle days, or 30 days in all. A password has at least 8 characters, isn't a common one or the analyst's name, and can't be changed or reset.
 - An analyst's name ignores case, begins with a letter, and has up to 64 ASCII letters, digits, dots, dashes and underscores. Other names have up to 100 characters, a comment 4,000, and a filter or a sort 2,000 bytes.
 - Quotas get 409: 1,000 projects started and 1,000 saved searches for an analyst, 10,000 wells for a project, 100 uploads and 10,000 fits for a well, and 1,000 comments for a fit. One address may sign up 100 times at once and then 100 an hour, and gets 429 past that.
