@@ -248,8 +248,8 @@ fn try_fit(analyst: TestClient, well: Str, first: Int, last: Int = 7, upload: In
   analyst.post("{well}/fits", body.finish())
 }
 
-fn is_close(reply: Reply, path: Str, expected: F64) -> Bool {
-  reply.json_at(path).to_float() is some(actual) and (actual / expected - 1.0).abs() < 1e-6
+fn is_close(reply: Reply, path: Str, expected: F64, share: F64 = 1e-6) -> Bool {
+  reply.json_at(path).to_float() is some(actual) and (actual / expected - 1.0).abs() < share
 }
 
 test "a late window is saved, and colleagues find it the next day" {
@@ -279,6 +279,63 @@ test "an early window is rejected, with the earliest point that can be kept" {
     _ = bo.post("{well}/uploads", upload_body(times[..3]))
     expect try_fit(bo, well, 1, 3, upload: 2).json_at("earliest_kept") == "null"
     expect bo.get("{well}/fits").int_at("items.size") == 0
+  })
+}
+
+// Two textbook Theis series. B's aquifer stores more, so its line straightens later.
+const theis_times: List<F64> = [
+  60.0, 120.0, 300.0, 600.0, 1200.0, 1800.0, 3600.0, 7200.0, 14_400.0, 28_800.0,
+]
+
+const drawdowns_a: List<F64> = [0.59, 1.02, 1.66, 2.18, 2.72, 3.04, 3.58, 4.13, 4.68, 5.23]
+const drawdowns_b: List<F64> = [0.05, 0.19, 0.59, 1.02, 1.50, 1.80, 2.32, 2.86, 3.41, 3.96]
+
+fn theis_readings(drawdowns: [F64]) -> List<Reading> {
+  List.filled_by(10, i => Reading { elapsed_s: theis_times[i], drawdown_m: drawdowns[i] })
+}
+
+fn send_readings(analyst: TestClient, well: Str, sent: [Reading], distance: F64 = 30.0) -> Reply {
+  body = json.object().put("pumping_rate_m3_s", 0.01).put("distance_m", distance)
+  analyst.post("{well}/uploads", body.put("readings", sent).finish())
+}
+
+// Returns the path of a new well, whose first upload has these drawdowns.
+fn add_theis_well(team: Team, name: Str, drawdowns: [F64], aquifer: Str = "Chalk") -> Text {
+  well = add_well(team.ann, team.project, name, aquifer)
+  expect send_readings(team.ann, well, theis_readings(drawdowns)).status() == 201
+  well
+}
+
+test "starting again at the earliest point that can be kept gives a fit" {
+  with_team(team => {
+    (ann, well) = (team.ann, add_theis_well(team, "A", drawdowns_a))
+    rejected = try_fit(ann, well, 1, 10)
+    expect rejected.status() == 422 and rejected.text_at("code") == "too_early"
+
+    saved = try_fit(ann, well, rejected.int_at("earliest_kept.number"), 10)
+    expect saved.status() == 201
+    expect is_close(saved, "line.transmissivity_m2_s", 0.001003, share: 1e-3)
+    expect adopt(ann, well, saved.int_at("id")).status() == 200
+
+    expect rejected.int_at("earliest_kept.number") == 7
+    expect rejected.int_at("earliest_kept.elapsed_s") == 3600
+    expect rejected.int_at("earliest_kept.last_reading") == 10
+    expect is_close(rejected, "earliest_kept.u", 0.00494, share: 1e-3)
+  })
+}
+
+test "a rejection keeps the window's end if it can, or else tries the upload's" {
+  with_team(team => {
+    (a, b) = (add_theis_well(team, "A", drawdowns_a), add_theis_well(team, "B", drawdowns_b))
+    rejected = try_fit(team.ann, b, 1, 10)
+    expect rejected.text_at("code") == "too_early" and rejected.json_at("earliest_kept") == "null"
+
+    for (last, named_last) in [(9, 9), (8, 10), (4, 10)] {
+      named = try_fit(team.ann, a, 1, last)
+      expect named.int_at("earliest_kept.number") == 7
+      expect named.int_at("earliest_kept.last_reading") == named_last
+      expect try_fit(team.ann, a, 7, named_last).status() == 201
+    }
   })
 }
 
