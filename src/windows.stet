@@ -39,6 +39,15 @@ pub fn fit(measured: Measurements, window: Window) -> Line {
     }
   }
 
+  // Whoever starts again at the point that's named isn't refused again.
+  claim if fails Refusal.too_early(early) and early.earliest_kept is some(kept) {
+    is_accepted(measured, Window { first_reading: kept, last_reading: window.last_reading })
+      or is_accepted(measured, Window {
+        first_reading: kept,
+        last_reading: measured.series.readings.size,
+      })
+  }
+
   // Any other refusal gives a true reason.
   claim (fails Refusal.no_such_reading) == not has_both_ends(measured, window)
   claim (fails Refusal.too_short)
@@ -90,6 +99,11 @@ pub spec fn is_sound(measured: Measurements, window: Window, line: Line) -> Bool
   is_run_in(measured, window)
     and line_of(measured, window) == some(line)
     and is_all_late(measured, window, line)
+}
+
+// `fit` refuses no such window.
+spec fn is_accepted(measured: Measurements, window: Window) -> Bool {
+  line_of(measured, window) is some(line) and is_all_late(measured, window, line)
 }
 
 pub spec fn spans(measured: Measurements, window: Window, from_s: F64, to_s: F64) -> Bool {

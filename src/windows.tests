@@ -72,3 +72,46 @@ test "a noisy window is kept just if it starts after 56.25 times t0" (noise: [i8
     expect fit(measured, chosen) fails Refusal.too_early(early) and early.earliest_kept == late
   }
 }
+
+// ## The window that a rejection names
+
+fn is_saved(measured: Measurements, chosen: Window) -> Bool {
+  _ = fit(measured, chosen) catch _ { return false }
+  true
+}
+
+// Sends every window in turn, as a patient analyst would.
+fn first_that_works(measured: Measurements, rejected: Window, trial: Line) -> Window? {
+  all = measured.series.readings
+  for last in [rejected.last_reading, all.size] {
+    for first in rejected.first_reading..=last {
+      is_late_enough = all[first - 1].elapsed_s >= 56.25 * trial.t0_s
+      if is_late_enough and is_saved(measured, window(first, last)) { return window(first, last) }
+    }
+  }
+
+  none
+}
+
+// The curve bends into a line as Theis's does. Late on, a boundary may steepen it, or recharge
+// may level it or turn it down.
+test "a rejection names the first window that works" (t0: u8, boundary: i8, noise: [i8; 14]) {
+  elapsed = List.filled_by(14, i => 30.0 * F64(1.8).powi(i))
+  noise_m = each(0.0, 1e-4, 1e-3)
+  measured = measured_at(elapsed, t => {
+    (1.0 + t / (F64(t0) + 1.1)).log10()
+      + F64(boundary) / 100.0 * (1.0 + t / 5000.0).log10()
+      + F64(noise[elapsed.find(t) else panic("no such time")]) * noise_m
+  })
+
+  for first in 1..=12 {
+    for last in first + 2..=14 {
+      _ = fit(measured, window(first, last)) catch refusal {
+        if refusal is :too_early(early) {
+          expected = first_that_works(measured, window(first, last), early.trial)
+          expect early.earliest_kept == expected.map(named => named.first_reading)
+        }
+      }
+    }
+  }
+}
