@@ -1,13 +1,11 @@
 # Notes
 
 ## Open questions
-- **Which line decides "the earliest point that can be kept"?** It's the rejected window's trial line. A window from that point has a new line, so on textbook Theis readings it's often rejected in turn: one test named reading 11, and then 12, which passed. It can also be later than it need be, or leave fewer than three readings. The alternative is to refit from each later start, and name the first window that would be saved.
-- **What if no point of a rejected window can be kept?** The reply names the first later reading that's late enough, or null if the upload has none.
 - **Is an identical upload a correction?** It counts as one, so sending it twice without an `idempotency-key` withdraws the adoption and outdates every fit. After 100 uploads, a well can't be corrected at all.
 
 ## Rules that must always hold
 1. A saved fit holds no point whose u exceeds 0.01 under that fit's own transmissivity and storativity.
-2. A window that starts too early is rejected, and I'm told the earliest point that can be kept.
+2. A window that starts too early is rejected, and I'm told the earliest point that can be kept. The window that a rejection names is saved when I send it, so long as the upload is still current and the well has room for a fit.
 3. A window is a run of at least three consecutive readings from one well, in time order, and all of them exist.
 4. A well has at most one adopted fit, which a lead chose, and which belongs to the well's current upload. A corrected upload withdraws the adoption.
 5. The same readings always give the same line, whatever order they came in.
@@ -22,7 +20,7 @@
 - An upload has 1 to 100,000 readings, and no two have the same time. A reading at time 0 is refused, since it has no place on a logarithmic scale.
 - Times are 0.001 to 1e10 s, drawdowns within 10 km of zero, distances 0.001 to 1e6 m, and pumping rates 1e-9 to 1,000 m³/s.
 - A window has `no_line` if its drawdown is level or falls, or if its slope, t0, T or S is outside 1e-100 to 1e100. A line with an implausible S is saved, since its T can still be of use.
-- Nothing is saved of a rejected window.
+- Nothing is saved of a rejected window. In naming another, a start that passes only within rounding may be skipped.
 - Fits are listed newest first, as are searches that have no sort. Comments are listed oldest first.
 - Ids may have gaps. Those of wells, fits, comments and saved searches are counted across all projects.
 - Projects and comments can't be edited or deleted, and a well can't be deleted.

@@ -117,7 +117,8 @@ fn try_window(locked: Locked, target: Target, window: Window, analyst: Str) -> w
 
 // ## Rejecting a window
 
-data Point is Json { number: Int, elapsed_s: F64, u: F64 }
+// Where to start again, and where to end. `u` is under the rejected window's line.
+data Point is Json { number: Int, elapsed_s: F64, u: F64, last_reading: Int }
 
 // Only a window that's too early has the last two, and its `earliest_kept` may be null.
 data Rejection is Json {
@@ -145,16 +146,17 @@ fn rejection_for(refusal: Refusal, measured: Measurements) -> Rejection {
       error: "the window holds points whose u exceeds 0.01",
       code: "too_early",
       trial: early.trial,
-      earliest_kept: some(early.earliest_kept.map(number => point(measured, number, early.trial))),
+      earliest_kept: some(early.earliest_kept.map(named => point(measured, named, early.trial))),
     }
   }
 }
 
-fn point(measured: Measurements, number: Int, line: Line) -> Point {
-  reading = measured.series.readings[number - 1]
+fn point(measured: Measurements, named: Window, line: Line) -> Point {
+  reading = measured.series.readings[named.first_reading - 1]
   Point {
-    number,
+    number: named.first_reading,
     elapsed_s: reading.elapsed_s,
     u: windows.u_at(reading, measured.distance_m, line),
+    last_reading: named.last_reading,
   }
 }

@@ -52,18 +52,55 @@ pub fn line_through(points: [Reading], rate: PumpingRate, distance: Metres) -> L
   }
 
   prove identical(covariance / spread, slope_of(points))
-  slope = try Estimate.of(covariance / spread)
+  slope = covariance / spread
   prove identical(
     F64(10).pow(mean_log_time - (origin.drawdown_m + mean_rise) / slope),
     t0_of(points),
   )
-  t0 = try Estimate.of(F64(10).pow(mean_log_time - (origin.drawdown_m + mean_rise) / slope))
+  t0 = F64(10).pow(mean_log_time - (origin.drawdown_m + mean_rise) / slope)
+  line_with(slope, t0, rate, distance)
+}
+
+pub fn line_with(slope_m: F64, t0_s: F64, rate: PumpingRate, distance: Metres) -> Line? {
+  (slope, t0) = (try Estimate.of(slope_m), try Estimate.of(t0_s))
   transmissivity = try Estimate.of(F64(10).ln() * rate / (4.0 * pi * slope))
   storativity = try Estimate.of(2.25 * transmissivity * t0 / (distance * distance))
   Line { slope_m: slope, t0_s: t0, transmissivity_m2_s: transmissivity, storativity }
 }
 
 fn mean(values: [F64]) -> F64 { values.sum() / F64(values.size) }
+
+// A line as `line_through` would give it, but for rounding. `rounding` is roughly how many log
+// cycles that can move it by, which is more for many points that are close in time.
+pub data Sketch { slope_m: F64, t0_s: F64, rounding: F64 }
+
+// Sketches the line from each point to the last, in one pass, by Welford's running sums. The sums
+// are measured from the last point, so that level drawdowns give a slope of exactly 0.
+pub fn sketch_tails(points: [Reading]) -> List<Sketch> {
+  claim result.size == points.size
+
+  origin = points.last() else return []
+  origin_log_time = origin.elapsed_s.log10()
+  var sketches = List<Sketch>(), mean_x = 0.0, mean_y = 0.0, spread = 0.0, covariance = 0.0
+  for i, point in reverse points {
+    (x, y) = (point.elapsed_s.log10() - origin_log_time, point.drawdown_m - origin.drawdown_m)
+    (count, offset) = (F64(points.size - i), x - mean_x)
+    mean_x += offset / count
+    mean_y += (y - mean_y) / count
+    spread += offset * (x - mean_x)
+    covariance += offset * (y - mean_y)
+
+    slope_m = covariance / spread
+    sketches.push(Sketch {
+      slope_m,
+      t0_s: F64(10).pow(origin_log_time + mean_x - (origin.drawdown_m + mean_y) / slope_m),
+      rounding: count * F64.epsilon() / (spread / count).sqrt(),
+    })
+  }
+
+  sketches.reverse()
+  sketches
+}
 
 // ## The rules
 // These repeat the formulas and the limits on purpose, so that a slip above fails the proof. Floats

@@ -45,6 +45,19 @@ test "level, falling and all but level drawdowns have no line" {
   expect line_through(points([(60.0, a), (130.0, b), (700.0, c)]), 0.01, 50.0) is none
 }
 
+test "each tail's sketch is its line, but for rounding" (noise: [i8; 8]) {
+  start_s = each(0.0, 1e9)
+  noisy = List.filled_by(8, i => {
+    elapsed_s = start_s + 100.0 * F64(i + 1).powi(3)
+    Reading { elapsed_s, drawdown_m: elapsed_s.log10() * (1.0 + F64(noise[i]) * 1e-10) }
+  })
+
+  for first, sketch in sketch_tails(noisy)[..6] {
+    line = line_through(noisy[first..], 0.01, 50.0) else panic("the noise is too small to matter")
+    expect is_close(sketch.slope_m, line.slope_m, 1e-12) and is_close(sketch.t0_s, line.t0_s, 1e-11)
+  }
+}
+
 // The claims repeat the code's formulas, so this judges the answer without them. It puts T and S
 // back into the Cooper-Jacob equation. Only the least-squares line leaves errors that add up to
 // zero, and have no trend in time.

@@ -2,7 +2,7 @@
 // while u = r^2 S / (4 T t) is small, so a window has to start late enough for its own line.
 import json { Json }
 import sql { Row }
-import ./jacob { Line }
+import ./jacob { Line, Sketch }
 import ./readings { Measurements, Metres, Reading, Seconds }
 
 const max_u = 0.01
@@ -13,9 +13,8 @@ pub data Window is Json, Row { first_reading: Int, last_reading: Int }
 
 pub type Refusal = no_such_reading | too_short | no_line | too_early(TooEarly)
 
-// `earliest_kept` is the number of the first reading that's late enough for the trial line. That's
-// past the window if all of it is too early, and none if every later reading is too.
-pub data TooEarly { trial: Line, earliest_kept: Int? }
+// `earliest_kept` is the window to try instead, if there's one that would be saved.
+pub data TooEarly { trial: Line, earliest_kept: Window? }
 
 pub fn u_at(reading: Reading, distance: Metres, line: Line) -> F64 {
   distance * distance * line.storativity / (4.0 * line.transmissivity_m2_s * reading.elapsed_s)
@@ -30,22 +29,21 @@ pub fn fit(measured: Measurements, window: Window) -> Line {
     if is_all_late(measured, window, line) { succeeds }
   }
 
-  // A window that's too early is refused as such, and the point that's named is the earliest.
+  // A window that's too early is refused as such.
   claim if is_run_in(measured, window) and line_of(measured, window) is some(line) {
     if not is_all_late(measured, window, line) {
-      fails Refusal.too_early(early)
-        and early.trial == line
-        and is_earliest_late(measured, window.first_reading, line, early.earliest_kept)
+      fails Refusal.too_early(early) and early.trial == line
     }
   }
 
-  // Whoever starts again at the point that's named isn't refused again.
-  claim if fails Refusal.too_early(early) and early.earliest_kept is some(kept) {
-    is_accepted(measured, Window { first_reading: kept, last_reading: window.last_reading })
-      or is_accepted(measured, Window {
-        first_reading: kept,
-        last_reading: measured.series.readings.size,
-      })
+  // The window that's named isn't refused in turn. It starts no sooner than this one, at a point
+  // that's late enough for the trial line, and ends where this one or the upload does.
+  claim if fails Refusal.too_early(early) and early.earliest_kept is some(named) {
+    is_accepted(measured, named)
+      and named.first_reading >= window.first_reading
+      and is_late(measured, named.first_reading, early.trial)
+      and (named.last_reading == window.last_reading
+        or named.last_reading == measured.series.readings.size)
   }
 
   // Any other refusal gives a true reason.
@@ -61,13 +59,63 @@ pub fn fit(measured: Measurements, window: Window) -> Line {
   if last - first + 1 < min_readings { fail Refusal.too_short }
 
   trial = trial_line(measured, window) else fail Refusal.no_line
-  if all[first - 1..last].all(reading => u_at(reading, measured.distance_m, trial) <= max_u) {
-    return trial
+  if holds_throughout(measured, window, trial) { return trial }
+
+  var earliest_kept = earliest_within(measured, window, trial)
+  if earliest_kept is none and last < all.size {
+    earliest_kept = earliest_within(measured, Window { ..window, last_reading: all.size }, trial)
   }
 
-  skipped =
-    all[first - 1..].find_where(reading => { u_at(reading, measured.distance_m, trial) <= max_u })
-  fail Refusal.too_early(TooEarly { trial, earliest_kept: skipped.map(count => first + count) })
+  fail Refusal.too_early(TooEarly { trial, earliest_kept })
+}
+
+// Returns the longest window that ends where `outer` does, starts late enough for `trial`, and
+// would be saved. To fit each in turn would take minutes on a large upload, so only a start whose
+// sketch passes is fitted. If that fit fails, rounding misled us, and later sketches have to pass
+// by twice the margin. None passes by over 100 log cycles, so at most about 60 starts are fitted.
+fn earliest_within(measured: Measurements, outer: Window, trial: Line) -> Window? {
+  claim if result is some(found) {
+    is_accepted(measured, found)
+      and found.first_reading >= outer.first_reading
+      and is_late(measured, found.first_reading, trial)
+      and found.last_reading == outer.last_reading
+  }
+
+  points = points_in(measured, outer)
+  sketches = jacob.sketch_tails(points)
+  var caution = 0.0
+  for skipped in 0..=points.size - min_readings {
+    if not holds_at(measured, points[skipped], trial) { continue }
+    if not seems_to_hold_at(measured, points[skipped], sketches[skipped], caution) { continue }
+
+    tried = Window { ..outer, first_reading: outer.first_reading + skipped }
+    if trial_line(measured, tried) is some(line) and holds_throughout(measured, tried, line) {
+      return tried
+    }
+
+    caution = max(1.0, 2.0 * caution)
+  }
+
+  none
+}
+
+// Whether there's still a line that holds at `start` if the sketch is out, either way, by `caution`
+// times its rounding.
+fn seems_to_hold_at(measured: Measurements, start: Reading, sketch: Sketch, caution: F64) -> Bool {
+  margin = F64(10).pow(caution * sketch.rounding)
+  (rate, distance) = (measured.pumping_rate_m3_s, measured.distance_m)
+  [margin, 1.0 / margin].all(factor => {
+    jacob.line_with(sketch.slope_m / factor, sketch.t0_s * factor, rate, distance) is some(line)
+      and holds_at(measured, start, line)
+  })
+}
+
+fn holds_at(measured: Measurements, reading: Reading, line: Line) -> Bool {
+  u_at(reading, measured.distance_m, line) <= max_u
+}
+
+fn holds_throughout(measured: Measurements, window: Window, line: Line) -> Bool {
+  points_in(measured, window).all(reading => holds_at(measured, reading, line))
 }
 
 // u falls as time goes on, so it's largest at a window's first reading.
@@ -86,8 +134,11 @@ pub fn largest_u(measured: Measurements, window: Window, line: Line) -> F64 {
 }
 
 fn trial_line(measured: Measurements, window: Window) -> Line? {
-  points = measured.series.readings[window.first_reading - 1..window.last_reading]
-  jacob.line_through(points, measured.pumping_rate_m3_s, measured.distance_m)
+  jacob.line_through(points_in(measured, window), measured.pumping_rate_m3_s, measured.distance_m)
+}
+
+fn points_in(measured: Measurements, window: Window) -> [Reading] {
+  measured.series.readings[window.first_reading - 1..window.last_reading]
 }
 
 // ## The rules
@@ -153,17 +204,6 @@ spec fn u_of(r: F64, line: Line, t: F64) -> F64 {
 
 spec fn is_all_late(measured: Measurements, window: Window, line: Line) -> Bool {
   every number in window.first_reading..=window.last_reading { is_late(measured, number, line) }
-}
-
-spec fn is_earliest_late(measured: Measurements, first: Int, line: Line, named: Int?) -> Bool {
-  match named {
-    some(kept) => kept >= first
-      and is_late(measured, kept, line)
-      and every number in first..kept { not is_late(measured, number, line) }
-    none => every number in first..=measured.series.readings.size {
-      not is_late(measured, number, line)
-    }
-  }
 }
 
 // ## Why u falls with time

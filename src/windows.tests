@@ -18,14 +18,14 @@ fn window(first_reading: Int, last_reading: Int) -> Window {
 test "a window may start just after u falls to 0.01, and not just before" {
   expect fit(on_line(times), window(5, 7)).t0_s.is_near(10.0, 1e-9)
   expect fit(on_line(times), window(each(1..=4), 7)) fails Refusal.too_early(TooEarly {
-    earliest_kept: some(5),
+    earliest_kept: some(Window { first_reading: 5, last_reading: 7 }),
     ..,
   })
 }
 
 test "if the whole window is too early, a later reading is named, or none" {
   expect fit(on_line(times), window(1, 3)) fails Refusal.too_early(TooEarly {
-    earliest_kept: some(5),
+    earliest_kept: some(Window { first_reading: 5, last_reading: 7 }),
     ..,
   })
 
@@ -69,7 +69,8 @@ test "a noisy window is kept just if it starts after 56.25 times t0" (noise: [i8
   if late is some(number) and number <= chosen.first_reading {
     expect fit(measured, chosen) == trial
   } else {
-    expect fit(measured, chosen) fails Refusal.too_early(early) and early.earliest_kept == late
+    expect fit(measured, chosen) fails Refusal.too_early(early)
+      and early.earliest_kept == first_that_works(measured, chosen, trial)
   }
 }
 
@@ -108,8 +109,7 @@ test "a rejection names the first window that works" (t0: u8, boundary: i8, nois
     for last in first + 2..=14 {
       _ = fit(measured, window(first, last)) catch refusal {
         if refusal is :too_early(early) {
-          expected = first_that_works(measured, window(first, last), early.trial)
-          expect early.earliest_kept == expected.map(named => named.first_reading)
+          expect early.earliest_kept == first_that_works(measured, window(first, last), early.trial)
         }
       }
     }

@@ -1,5 +1,5 @@
 #!/usr/bin/env python3
-"""Runs two copies of the built program on one database: the largest upload, checked against
+"""Runs two copies of the built program on one database: the largest uploads, checked against
 Python's own regression, and then a team that corrects, fits and adopts on one well at once."""
 import json
 import math
@@ -85,7 +85,8 @@ def largest_upload(token, well):
     assert stored == [{"number": i + 1, **reading} for i, reading in enumerate(in_order)]
 
     rejected = expect(422, token, "POST", f"{well}/fits", window(1, 1, count))
-    earliest = next(i + 1 for i, u in enumerate(reference(in_order)[2]) if u <= 0.01)
+    late = next(i + 1 for i, u in enumerate(reference(in_order)[2]) if u <= 0.01)
+    earliest = next(n for n in range(late, count) if reference(in_order[n - 1 :])[2][0] <= 0.01)
     assert rejected["earliest_kept"]["number"] == earliest, (rejected, earliest)
 
     fit = expect(201, token, "POST", f"{well}/fits", window(1, 601, count))
@@ -93,6 +94,43 @@ def largest_upload(token, well):
     assert math.isclose(fit["line"]["transmissivity_m2_s"], transmissivity, rel_tol=1e-9)
     assert math.isclose(fit["line"]["storativity"], storativity, rel_tol=1e-9)
     assert math.isclose(fit["largest_u"], max(us), rel_tol=1e-9)
+
+
+def hardest_rejections(token, well):
+    """In each of these, fitting every start in turn would take far longer than a request may."""
+    count = 100_000
+
+    def send(points):
+        readings = [{"elapsed_s": t, "drawdown_m": drawdown} for t, drawdown in points]
+        upload = {"pumping_rate_m3_s": RATE, "distance_m": DISTANCE, "readings": readings}
+        return expect(201, token, "POST", f"{well}/uploads", upload)["current_upload"], readings
+
+    def named_for(upload, last):
+        named = expect(422, token, "POST", f"{well}/fits", window(upload, 1, last))["earliest_kept"]
+        if named is None:
+            return None
+        ends = named["number"], named["last_reading"]
+        expect(201, token, "POST", f"{well}/fits", window(upload, *ends))
+        return ends
+
+    # The curve straightens so slowly that thousands of starts suit the trial line and not their own.
+    upload, readings = send((t, math.log10(1 + t / 1000)) for t in range(1, count + 1))
+    for last in [count, 40_000]:
+        first, end = named_for(upload, last)
+        assert end == count
+        assert reference(readings[first - 1 :])[2][0] <= 0.01 < reference(readings[first - 2 :])[2][0]
+
+    # This one never straightens, and the next levels off, so that its late windows have no line.
+    upload, _ = send((t, math.log10(t) + t / 1000) for t in range(1, count + 1))
+    assert named_for(upload, 3) is None
+    upload, _ = send((t, math.log10(min(t, 50))) for t in range(1, count + 1))
+    assert named_for(upload, 3) is None
+
+    # These times are so close that rounding spoils the line from most of them. The last ten are
+    # far enough apart, so some window has to be named.
+    crowded = [1e9 + n / 2**23 for n in range(count - 13)] + [1e9 + n / 100 for n in range(2, 12)]
+    upload, _ = send([(t, math.log10(t)) for t in [1, 2, 3]] + [(t, 90 + math.log10(t)) for t in crowded])
+    assert named_for(upload, 3) is not None
 
 
 def busy_well(token, well):
@@ -123,7 +161,7 @@ def main():
     token = expect(201, None, "POST", "/accounts", login)["token"]
     project = expect(201, token, "POST", "/projects", {"name": "Dalem"})["id"]
     wells = f"/projects/{project}/wells"
-    for scene in [largest_upload, busy_well]:
+    for scene in [largest_upload, hardest_rejections, busy_well]:
         well = expect(201, token, "POST", wells, {"name": scene.__name__, "aquifer": "Sand"})
         scene(token, f"{wells}/{well['id']}")
 
