@@ -417,6 +417,27 @@ test "a corrected upload withdraws the adoption, but a refused one doesn't" {
   })
 }
 
+test "sending the current upload again changes nothing, but an older one is a correction" {
+  with_team(team => {
+    (ann, well) = (team.ann, add_theis_well(team, "A", drawdowns_a))
+    fit_id = try_fit(ann, well, 7, 10).int_at("id")
+    adopted = adopt(ann, well, fit_id)
+    series_a = theis_readings(drawdowns_a)
+
+    repeated = send_readings(ann, well, series_a.reversed())
+    expect repeated.json_at("adopted_fit_id") == "{fit_id}"
+    expect repeated.status() == 200 and repeated.body == adopted.body
+    expect repeated.int_at("current_upload") == 1
+    expect ann.get("{well}/uploads").int_at("items.size") == 1
+
+    for (distance, number) in [(31.0, 2), (30.0, 3)] {
+      corrected = send_readings(ann, well, series_a, distance)
+      expect corrected.status() == 201 and corrected.int_at("current_upload") == number
+      expect corrected.json_at("adopted_fit_id") == "null"
+    }
+  })
+}
+
 test "an adoption that races a correction never survives it" {
   with_team(Team { ann, bo, well, .. } => {
     fit_id = try_fit(bo, well, 4).int_at("id")
