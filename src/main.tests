@@ -181,10 +181,14 @@ test "a project's wells are shared, and each has a name of its own" {
 const times: List<F64> = [60.0, 120.0, 300.0, 600.0, 1200.0, 3600.0, 7200.0]
 
 // These lie on a line with t0 = 10 s, so u falls to 0.01 at 562.5 s, just before the fourth time.
+fn on_line(elapsed: [F64], slope: F64 = 0.5) -> List<Reading> {
+  elapsed.map(elapsed_s => Reading { elapsed_s, drawdown_m: slope * (elapsed_s / 10.0).log10() })
+}
+
 fn upload_body(elapsed: [F64] = times[..], slope: F64 = 0.5) -> Text {
-  on_line =
-    elapsed.map(elapsed_s => Reading { elapsed_s, drawdown_m: slope * (elapsed_s / 10.0).log10() })
-  `{"pumping_rate_m3_s":0.01,"distance_m":50,"readings":` + json.encode(on_line) + "}"
+  `{"pumping_rate_m3_s":0.01,"distance_m":50,"readings":`
+    + json.encode(on_line(elapsed, slope))
+    + "}"
 }
 
 // Ann leads a project in which Bo is an analyst, and whose well has one upload.
@@ -434,6 +438,68 @@ test "sending the current upload again changes nothing, but an older one is a co
       corrected = send_readings(ann, well, series_a, distance)
       expect corrected.status() == 201 and corrected.int_at("current_upload") == number
       expect corrected.json_at("adopted_fit_id") == "null"
+    }
+  })
+}
+
+// A way to send an upload again. Those after `by_colleague` change what was measured.
+type Resending =
+  | reordered
+  | respelled
+  | by_colleague
+  | other_rate
+  | other_distance
+  | other_time
+  | other_drawdown
+  | swapped_drawdowns
+  | one_fewer
+  | one_more
+
+// The first drawdown is 0, and numbers are changed by as little as a float can be.
+fn resent_body(ways: [Resending], at: Int) -> Text {
+  nudge = 1.0 + F64.epsilon()
+  var rate = 0.01, distance = 50.0, sent = on_line([10.0] + times)
+  if ways.has(:other_rate) { rate *= nudge }
+  if ways.has(:other_distance) { distance *= nudge }
+  if ways.has(:other_time) { sent[at].elapsed_s *= nudge }
+  if ways.has(:other_drawdown) { sent[at].drawdown_m *= nudge }
+  if ways.has(:swapped_drawdowns) {
+    (sent[0].drawdown_m, sent[at].drawdown_m) = (sent[at].drawdown_m, 0.0)
+  }
+
+  if ways.has(:one_fewer) { _ = sent.remove(at) }
+  if ways.has(:one_more) { sent.append(on_line([9000.0])) }
+  if ways.has(:reordered) { sent = sent[at..] + sent[..at] }
+
+  body = json.object().put("pumping_rate_m3_s", rate).put("distance_m", distance)
+  text = body.put("readings", sent).finish()
+  if not ways.has(:respelled) { return text }
+  text.replace(":0}", ":-0.0}").replace(":50,", ":5.0e1,").replace(":0.01,", ": 0.0100,")
+}
+
+test "an upload withdraws the adoption exactly when it differs from the current one" (
+  drawn: [Resending; 2],
+  position: u8,
+) {
+  set_time_limit(120s)
+  with_team(Team { ann, bo, well, .. } => {
+    // Each way is tried alone, and then two that are drawn are tried together.
+    for ways in Resending.all.map(way => copy [way][..]) + [copy drawn[..]] {
+      number = ann.post("{well}/uploads", resent_body([], 1)).int_at("current_upload")
+      adopted = adopt(ann, well, try_fit(bo, well, 5, 8, upload: number).int_at("id"))
+      before = ["{well}/uploads", "{well}/fits"].map(path => bo.get(path).body)
+
+      sender = if ways.has(:by_colleague) { bo } else { ann }
+      reply = sender.post("{well}/uploads", resent_body(ways, 1 + Int(position) % 6))
+      if ways.all(way => way is :reordered | :respelled | :by_colleague) {
+        expect reply.status() == 200 and reply.body == adopted.body
+        expect ["{well}/uploads", "{well}/fits"].map(path => bo.get(path).body) == before
+      } else {
+        expect reply.status() == 201 and reply.int_at("current_upload") == number + 1
+        expect reply.json_at("adopted_fit_id") == "null"
+      }
+
+      expect bo.get(well).body == reply.body
     }
   })
 }

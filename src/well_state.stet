@@ -54,10 +54,16 @@ pub data Fit is Json, Row {
 }
 
 // A well's history keeps growing, so a change names the rows that it needs, and loads only those.
-pub data Target { well_id: Int, upload: Int? = none, fit_id: Int? = none }
+// `replaced` is the upload that a new one would take the place of.
+pub data Target { well_id: Int, upload: Int? = none, replaced: Int? = none, fit_id: Int? = none }
 
 // The target's rows. One is none if it wasn't named, or doesn't exist yet.
-pub data Locked { well: Standing = Standing {}, upload: Upload? = none, fit: Fit? = none }
+pub data Locked {
+  well: Standing = Standing {},
+  upload: Upload? = none,
+  replaced: Upload? = none,
+  fit: Fit? = none,
+}
 
 fn well_table(edit well: Standing, edit tables: db_group.Tables) {
   tables.required_row("well (project, id)", edit well)
@@ -84,7 +90,10 @@ fn keep_rules<E>(
     identical(locked.upload, (old locked).upload)
   }
 
-  // So is a fit.
+  // The one that it replaces is only there to be compared with.
+  claim if succeeds { identical(locked.replaced, (old locked).replaced) }
+
+  // A fit is final too.
   claim if succeeds and (old locked).fit is not none { identical(locked.fit, (old locked).fit) }
 
   // A new fit has the line through a run of its own upload's readings, and none of those has a u
@@ -129,6 +138,14 @@ fn keep_rules<E>(
       and number == ((old locked).well.current_upload else 0) + 1
   } else if succeeds {
     locked.well.current_upload == (old locked).well.current_upload
+  }
+
+  // Only an upload that differs from the current one is saved, so a repeat withdraws nothing.
+  claim if succeeds and (old locked).upload is none and locked.upload is some(upload) {
+    (old locked).well.current_upload is none
+      or (target.replaced == (old locked).well.current_upload
+        and locked.replaced is some(replaced)
+        and replaced.measurements() != upload.measurements())
   }
 
   // A new upload shows how many readings it has.
@@ -176,6 +193,10 @@ pub fn change<E>(
       groups.add(owned.key([well_id]), edit locked.well, well_table, _ => true)
       if target.upload is some(number) {
         groups.add(owned.key([well_id, "{number}"]), edit locked.upload, upload_table, _ => true)
+      }
+
+      if target.replaced is some(number) {
+        groups.add(owned.key([well_id, "{number}"]), edit locked.replaced, upload_table, _ => true)
       }
 
       if target.fit_id is some(id) {
