@@ -238,10 +238,19 @@ test "uploads that arrive together are all kept" {
   with_team(Team { ann, bo, well, .. } => {
     senders = [ann, bo, ann]
     numbers = tasks.map_index(3, i => {
-      senders[i].post("{well}/uploads", upload_body()).int_at("current_upload")
+      senders[i].post("{well}/uploads", upload_body(slope: F64(i + 1))).int_at("current_upload")
     })
 
     expect numbers.sorted() == [2, 3, 4]
+  })
+}
+
+test "copies of an upload that arrive together are saved once" {
+  with_team(Team { ann, bo, project, well } => {
+    (senders, to) = ([ann, bo, ann], each(well, add_well(bo, project, "P90")))
+    replies = tasks.map_index(3, i => senders[i].post("{to}/uploads", upload_body(slope: 0.6)))
+    expect replies.map(reply => reply.status()).sorted() == [200, 200, 201]
+    expect replies.all(reply => reply.body == bo.get(to).body)
   })
 }
 
@@ -359,8 +368,9 @@ test "a window has to be a rising run of the current upload's readings" {
 test "the same readings in another order give the same line" {
   with_team(Team { bo, well, .. } => {
     before = try_fit(bo, well, 4)
+    _ = bo.post("{well}/uploads", upload_body(slope: 0.6))
     _ = bo.post("{well}/uploads", upload_body(times.reversed()))
-    expect try_fit(bo, well, 4, upload: 2).json_at("line") == before.json_at("line")
+    expect try_fit(bo, well, 4, upload: 3).json_at("line") == before.json_at("line")
 
     listed = bo.get("{well}/fits")
     expect listed.json_at("items.0.is_current") == "true"
@@ -561,7 +571,7 @@ fn rule_broken_by(statement: sql.Statement) -> Text {
 test "the database itself refuses to change or remove an upload, a fit or a comment" {
   with_team(Team { bo, project, well, .. } => {
     // Nothing refers to the first upload or the second fit, so no foreign key protects them.
-    _ = bo.post("{well}/uploads", upload_body())
+    _ = bo.post("{well}/uploads", upload_body(slope: 0.6))
     _ = comment(bo, "{project}/fits/{try_fit(bo, well, 4, upload: 2).int_at("id")}", "Good")
     _ = try_fit(bo, well, 5, upload: 2)
 
@@ -873,15 +883,17 @@ test "a project can have 10,000 wells" {
   })
 }
 
-test "a well can have 100 uploads, and a refused one leaves the adoption" {
+test "a well can have 100 uploads, and a refused or repeated one leaves the adoption" {
   with_team(Team { ann, bo, project, well } => {
     for number in 2..=100 {
-      expect bo.post("{well}/uploads", upload_body()).int_at("current_upload") == number
+      expect bo.post("{well}/uploads", upload_body(slope: F64(number))).int_at("current_upload")
+        == number
     }
 
     fit_id = try_fit(bo, well, 4, upload: 100).int_at("id")
     _ = adopt(ann, well, fit_id)
     expect is_over_quota(bo.post("{well}/uploads", upload_body()), "100 uploads")
+    expect bo.post("{well}/uploads", upload_body(slope: 100.0)).status() == 200
     expect bo.get(well).int_at("adopted_fit_id") == fit_id
     expect bo.post("{add_well(bo, project, "P90")}/uploads", upload_body()).status() == 201
   })
@@ -1005,6 +1017,7 @@ type Seat = analyst | lead | outsider
 
 type Step =
   | upload(Person, Bore)
+  | repeat_upload(Person, Bore)
   | fit(Person, Bore, is_early: Bool, is_outdated: Bool)
   | adopt(Person, Bore, age: u8)
   | withdraw(Person, Bore)
@@ -1042,6 +1055,11 @@ fn Model.take_step(edit self, team: Team, step: Step) {
         well.uploads += 1
         well.adopted = none
       }
+    }
+    :repeat_upload(who, bore) => {
+      well = @wells[Int(bore)]
+      body = upload_body(times.reversed(), slope_for(bore, well.uploads))
+      expect team.client(who).post("{well.path}/uploads", body).status() == (@refusal(who) else 200)
     }
     :fit(who, bore, is_early, is_outdated) => {
       well = @wells[Int(bore)]

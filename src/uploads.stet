@@ -4,12 +4,12 @@ import format
 import json { Json }
 import sql { Row }
 import server/db { Page, Tx }
-import server/http { Created }
+import server/http { Created, Reply }
 import server/verbs { Verbs }
 import ./access { Member }
 import ./fields { Paging }
-import ./readings { Metres, PumpingRate, Reading, Series }
-import ./well_state { Target, Upload }
+import ./readings { Measurements, Metres, PumpingRate, Reading, Series }
+import ./well_state { Locked, Target, Upload }
 import ./wells { Well }
 
 pub fn add_routes(edit router: http.Router<Text>) {
@@ -25,30 +25,68 @@ type Readings = List<Reading> where 1 <= it.size <= 100_000, "must have 1 to 100
 
 data NewUpload is Json { pumping_rate_m3_s: PumpingRate, distance_m: Metres, readings: Readings }
 
-fn add_upload(member: Member, edit tx: Tx, well_id: Int, new: NewUpload) -> Created<Well> {
+type Outcome = saved(Well) | unchanged(Well)
+
+Outcome is Reply {
+  fn respond(take self) -> http.Response {
+    match take self {
+      :saved(well) => Created(well).respond()
+      :unchanged(well) => http.json(200, json.encode(well))
+    }
+  }
+}
+
+fn add_upload(member: Member, edit tx: Tx, well_id: Int, new: NewUpload) -> Outcome {
   series = Series.of(new.readings)
     else fail error.bad_request("two readings have the same elapsed time", code: "repeated_time")
+  sent = Measurements {
+    pumping_rate_m3_s: new.pumping_rate_m3_s,
+    distance_m: new.distance_m,
+    series,
+  }
 
   // The transaction is serializable, so it runs again if another upload takes this number first.
-  number = (wells.find_well(member, edit tx, well_id).current_upload else 0) + 1
-  well_state.change(edit tx, member, Target { well_id, upload: number }, (locked, target, by) => {
-    if target.upload != (locked.well.current_upload else 0) + 1 or locked.upload is not none {
-      panic("an upload is numbered after the well's current one")
-    }
-
-    locked.upload = Upload {
-      pumping_rate_m3_s: new.pumping_rate_m3_s,
-      distance_m: new.distance_m,
-      series: json.AsText(series),
-      reading_count: series.readings.size,
-      uploaded_by: by.name,
-    }
-
-    locked.well.current_upload = target.upload
-    locked.well.withdraw_adoption()
+  current = wells.find_well(member, edit tx, well_id).current_upload
+  next = Target { well_id, upload: (current else 0) + 1, replaced: current }
+  well_state.change(edit tx, member, next, (locked, target, by) => {
+    save_unless_repeated(edit locked, target, sent, by.name)
   })
 
-  Created(wells.find_well(member, edit tx, well_id))
+  well = wells.find_well(member, edit tx, well_id)
+  if well.current_upload == current { :unchanged(well) } else { :saved(well) }
+}
+
+fn save_unless_repeated(edit locked: Locked, target: Target, sent: Measurements, analyst: Str) {
+  // A repeat changes nothing. Anything else is saved as it was sent, and withdraws the adoption.
+  claim if (old locked).replaced is some(replaced) and replaced.measurements() == sent {
+    identical(locked, old locked)
+  } else {
+    locked.upload is some(upload)
+      and identical(upload.measurements(), sent)
+      and locked.well.adopted_fit_id is none
+  }
+
+  current = locked.well.current_upload
+  if target.upload != (current else 0) + 1 or locked.upload is not none {
+    panic("an upload is numbered after the well's current one")
+  }
+
+  if current is not none and (target.replaced != current or locked.replaced is none) {
+    panic("an upload replaces the well's current one")
+  }
+
+  if locked.replaced is some(replaced) and replaced.measurements() == sent { return }
+
+  locked.upload = Upload {
+    pumping_rate_m3_s: sent.pumping_rate_m3_s,
+    distance_m: sent.distance_m,
+    series: json.AsText(sent.series),
+    reading_count: sent.series.readings.size,
+    uploaded_by: analyst,
+  }
+
+  locked.well.current_upload = target.upload
+  locked.well.withdraw_adoption()
 }
 
 data Summary is Json, Row {

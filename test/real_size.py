@@ -81,6 +81,7 @@ def largest_upload(token, well):
     in_order = list(upload["readings"])
     random.Random(1).shuffle(upload["readings"])
     expect(201, token, "POST", f"{well}/uploads", upload)
+    expect(200, token, "POST", f"{well}/uploads", {**upload, "readings": in_order})
     stored = expect(200, token, "GET", f"{well}/uploads/1")["readings"]
     assert stored == [{"number": i + 1, **reading} for i, reading in enumerate(in_order)]
 
@@ -135,11 +136,11 @@ def hardest_rejections(token, well):
 
 def busy_well(token, well):
     workers, rounds = 6, 10
-    upload = noisy_upload(20, 300)
 
     def work(worker):
         copy = worker % 2
-        for _ in range(rounds):
+        for turn in range(rounds):
+            upload = noisy_upload(20, 300 + worker * rounds + turn)
             number = expect(201, token, "POST", f"{well}/uploads", upload, copy)["current_upload"]
             status, reply = call(token, "POST", f"{well}/fits", window(number, 4, 20), copy)
             if status == 201:
