@@ -622,6 +622,15 @@ test "fits are found by aquifer, well and transmissivity range" {
   })
 }
 
+test "a search by an unknown parameter is refused, and doesn't return every fit" {
+  with_team(team => {
+    add_three_fits(team)
+    refused = team.ann.get("/fits?aquifer=Sand")
+    expect refused.status() == 400 and refused.text_at("field") == "aquifer"
+    expect refused.text_at("error").contains("aquifer")
+  })
+}
+
 test "an analyst's fits are found by the name that they signed up with" {
   with_team(Team { ann, project, well, .. } => {
     _ = try_fit(add_colleague(ann, project, "Dana"), well, 4)
