@@ -718,6 +718,29 @@ test "fits are sorted by each value that they show, and paging loses none" {
   })
 }
 
+test "a search takes its four parameters, and names any other" (drawn: Text, position: u8) {
+  set_time_limit(120s)
+  with_team(team => {
+    shown = add_varied_fits(team)[0].keys()
+    after = team.ann.get("/fits?sort=id&limit=1").text_at("next")
+    known = [("filter", "true"), ("sort", "id"), ("after", after[..]), ("limit", "2")]
+    pairs = known.map(((name, value)) => "{name}={value}")
+    expect fits_in(team.ann.get("/fits?{pairs.join("&")}")).size == 2
+    expect fits_in(team.ann.get("/fits?&%6Cimit=2&")).size == 2
+
+    for name in shown
+        + ["Filter", "filter[]", "sort ", "limit=2", "a&limit", drawn.first_bytes(40)] {
+      if known.any(((known_name, _)) => known_name == name) { continue }
+      var query = copy pairs
+      query.insert(Int(position) % 5, name.percent_encode() + ["=Sand", "=", ""][Int(position) % 3])
+      if query.has("") { continue }  // With no name and no "=", there's no parameter.
+
+      refused = team.ann.get("/fits?{query.join("&")}")
+      expect refused.status() == 400 and refused.text_at("field") == name
+    }
+  })
+}
+
 test "a search reaches only the projects that the caller is in" {
   with_team(team => {
     add_three_fits(team)
