@@ -1,7 +1,7 @@
 # Notes
 
 ## Open questions
-None.
+- **Should other lists refuse an unknown parameter too?** Only `GET /fits` does. So `GET W/fits?is_current=true` and `GET /searches/:id/fits?aquifer=Sand` still return the whole list, with no warning. Refusing would break a client that sends extra parameters today.
 
 ## Rules that must always hold
 1. A saved fit holds no point whose u exceeds 0.01 under that fit's own transmissivity and storativity.

@@ -736,7 +736,8 @@ test "a search takes its four parameters, and names any other" (drawn: Text, pos
       if query.has("") { continue }  // With no name and no "=", there's no parameter.
 
       refused = team.ann.get("/fits?{query.join("&")}")
-      expect refused.status() == 400 and refused.text_at("field") == name
+      expect refused.status() == 400
+      expect json.parse(refused.body).at("field").opt_text() == if name == "" { none } else { name }
     }
   })
 }

@@ -4,9 +4,10 @@ import error
 import filters
 import json { Json }
 import sql { Row }
+import url
 import server/db { Page, Tx }
 import server/db_query
-import server/http { Created, SignedIn }
+import server/http { Created, Request, SignedIn }
 import server/row_ids { Id }
 import server/verbs { Verbs }
 import ./access { SavedSearches }
@@ -33,9 +34,17 @@ data Search is http.Query { filter: Expression = "", sort: Expression = "" }
 fn search_fits(
   caller: SignedIn<Text>,
   edit tx: Tx,
+  request: Request,
   search: Search,
   paging: Paging,
 ) -> Page<FitView> {
+  // The library would ignore ?aquifer=Sand, and every fit would seem to match it.
+  for url.Param { name, .. } in url.parse_query(request.target().cut('?').1 else "") {
+    if name is not "filter" | "sort" | "after" | "limit" {
+      fail error.with_field(error.bad_request("isn't one of filter, sort, after and limit"), name)
+    }
+  }
+
   query_for(caller, search).page_in<FitView>(edit tx, paging.page())
 }
 
@@ -109,7 +118,8 @@ fn list_searches(caller: SignedIn<Text>, edit tx: Tx, paging: Paging) -> Page<Sa
 
 fn run_search(caller: SignedIn<Text>, edit tx: Tx, id: Int, paging: Paging) -> Page<FitView> {
   saved = error.found(tx.find<Saved>(access.saved_searches(caller), id))
-  search_fits(caller, edit tx, Search { filter: saved.filter, sort: saved.sort }, paging)
+  query = query_for(caller, Search { filter: saved.filter, sort: saved.sort })
+  query.page_in<FitView>(edit tx, paging.page())
 }
 
 fn delete_search(caller: SignedIn<Text>, edit tx: Tx, id: Int) {
