@@ -105,8 +105,13 @@ pub fn projects_of(caller: SignedIn<Text>) -> sql.Rows<Projects> {
 
 pub fn memberships(member: Member) -> sql.Rows<Memberships> { Memberships.readable(member.project) }
 
-pub fn editable_memberships(lead: Lead) -> sql.Writable<Memberships> {
-  Memberships.writable(lead.member.project)
+// Returns the changed row, or no row if they aren't a member. It adds nobody, since only
+// `new_project` and `accept_invitation` may.
+pub fn role_change<R: Row>(lead: Lead, name: Str, role: Role) -> sql.Statement<sql.Returning<R>> {
+  """
+    update {Memberships.writable(lead.member.project)} set role = {role} where who = {name}
+    returning *
+    """
 }
 
 // A lead may remove anyone, and anyone may leave.
@@ -116,6 +121,60 @@ pub fn removal_of(name: Str, member: Member) -> sql.Statement {
   }
 
   "delete from {Memberships.writable(member.project)} where who = {name}"
+}
+
+// ## Invitations
+// An invitation shows its invitee the project's id and name, and nothing else of it.
+
+pub type Invitations {}
+
+Invitations is tables.OfTenant {
+  name = "invitation"
+  tenant_column = "project"
+}
+
+pub fn invitations(member: Member) -> sql.Rows<Invitations> { Invitations.readable(member.project) }
+
+pub fn editable_invitations(member: Member) -> sql.Writable<Invitations> {
+  member.must_lead()
+  Invitations.writable(member.project)
+}
+
+data Offer is Row { project: Text, role: Role, invited_by: Text }
+
+fn offers_to(caller: SignedIn<Text>) -> sql.Rows<Offer> {
+  Invitations.whole().any_owner_read<Offer>("invitee = {caller.id}")
+}
+
+data ProjectName is Row { id: Text, name: Text }
+pub data Received is Json, Row { project: Text, project_name: Text, role: Role, invited_by: Text }
+
+pub fn invitations_to(caller: SignedIn<Text>) -> sql.Rows<Received> {
+  offers = offers_to(caller)
+  names = Projects.whole().any_owner_read<ProjectName>("id in (select project from {offers})")
+  """
+    select offer.*, inviting.name as project_name
+    from {offers} offer join {names} inviting on inviting.id = offer.project
+    """
+}
+
+pub fn accept_invitation(caller: SignedIn<Text>, edit tx: Tx, project: Str) {
+  (joined, role) = use_up_invitation(caller, edit tx, project)
+  tx.execute("insert into {Memberships.writable(joined)} (who, role) values ({caller.id}, {role})")
+}
+
+pub fn decline_invitation(caller: SignedIn<Text>, edit tx: Tx, project: Str) {
+  _ = use_up_invitation(caller, edit tx, project)
+}
+
+// Fails with 404 if the caller has none. The result reaches all of the project, so it stays here.
+fn use_up_invitation(caller: SignedIn<Text>, edit tx: Tx, id: Str) -> (owned.Tenant, Role) {
+  offer = error.found(tx.one<Offer>("select * from {offers_to(caller)} where project = {id}"))
+  project = owned.owner_by_row_in(edit tx, Projects.whole(), "id", offer.project)
+    else panic("an invitation's project exists")
+
+  tx.must_change("delete from {Invitations.writable(project)} where invitee = {caller.id}")
+  (project, offer.role)
 }
 
 // ## Wells

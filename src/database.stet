@@ -180,5 +180,17 @@ pub Migrations is db.Schema {
     db_rules.on_delete("fit_is_kept", "fit", "false").ignorable(),
     db_rules.on_update("comment_is_final", "comment", "false").ignorable(),
     db_rules.on_delete("comment_is_kept", "comment", "false").ignorable(),
+    db.step(
+      "create_invitation",
+      """
+        create table invitation (
+          project text not null references project,
+          invitee text not null,
+          role text not null,
+          invited_by text not null,
+          primary key (project, invitee));
+        create index invitation_by_invitee on invitation (invitee, project)
+        """,
+    ),
   ]
 }

@@ -11,6 +11,7 @@ import server/db { Db }
 import server/http
 import server/session
 import server/session_sql
+import ./access
 import ./accounts
 import ./adoption
 import ./comments
@@ -30,6 +31,8 @@ claim never uses Db.write except [
   projects.add_project,
   projects.set_member,
   projects.remove_member,
+  access.accept_invitation,
+  access.decline_invitation,
   wells.add_well,
   comments.add_comment,
   search.save_search,

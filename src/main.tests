@@ -116,9 +116,15 @@ fn set_role(lead: TestClient, project: Str, name: Str, role: Str) -> Reply {
   lead.put("{project}/members/{name}", json.object().text("role", role).finish())
 }
 
+// The path at which an invitee accepts or declines.
+fn invitation_to(project: Str) -> Text { project.replace("/projects/", "/invitations/") }
+
+fn accept(invitee: TestClient, project: Str) -> Reply { invitee.put(invitation_to(project), "") }
+
 fn add_colleague(lead: TestClient, project: Str, name: Str, role: Str = "analyst") -> TestClient {
   colleague = sign_up(name)
-  expect set_role(lead, project, name, role).status() == 204
+  expect set_role(lead, project, name, role).status() == 202
+  expect accept(colleague, project).status() == 204
   colleague
 }
 
@@ -541,6 +547,75 @@ test "the database itself refuses an adopted fit from an earlier upload" {
   })
 }
 
+// ## Invitations
+
+test "someone who's invited is an outsider until they accept" {
+  with_team(Team { ann, bo, project, well } => {
+    _ = try_fit(ann, well, 4)
+    bob = sign_up("bob")
+    expect set_role(ann, project, "bob", "lead").status() == 202
+    received = json.object()
+      .text("project", project.trim_prefix("/projects/"))
+      .text("project_name", "Oude Korendijk")
+      .text("role", "lead")
+      .text("invited_by", "ann")
+    expect bob.get("/invitations").json_at("items") == "[{received.finish()}]"
+    expect bo.get("{project}/invitations").json_at("items")
+      == `[{"name":"bob","role":"lead","invited_by":"ann"}]`
+
+    for path in ["/projects", "/fits"] { expect bob.get(path).int_at("items.size") == 0 }
+    for list in ["wells", "invitations"] { expect bob.get("{project}/{list}").status() == 404 }
+    expect ann.delete("{project}/members/ann").status() == 409
+    expect bob.delete(invitation_to(project)).status() == 204
+    expect accept(bob, project).status() == 404
+
+    expect set_role(ann, project, "bob", "lead").status() == 202
+    expect bo.delete("{project}/members/bob").status() == 403
+    expect ann.delete("{project}/members/bob").status() == 204
+    expect accept(bob, project).status() == 404
+  })
+}
+
+test "a new invitation replaces the last, and accepting uses it up" {
+  with_team(Team { ann, project, well, .. } => {
+    _ = try_fit(ann, well, 4)
+    bob = sign_up("bob")
+    for role in ["lead", "analyst"] { expect set_role(ann, project, "bob", role).status() == 202 }
+    expect bob.get("/invitations").int_at("items.size") == 1
+    expect accept(bob, project).status() == 204
+
+    expect bob.get("{project}/members").json_at("items.2") == `{"name":"bob","role":"analyst"}`
+    expect wells_in(bob.get("/fits")) == "P30"
+    for path in ["/invitations", "{project}/invitations"] {
+      expect bob.get(path).int_at("items.size") == 0
+    }
+
+    expect bob.delete("{project}/members/bob").status() == 204
+    expect accept(bob, project).status() == 404
+  })
+}
+
+test "an invitation stands when its sender leaves, and is for its own project alone" {
+  with_team(Team { ann, bo, project, .. } => {
+    (cy, other) = (sign_up("cy"), add_project(bo, "Dalem"))
+    _ = set_role(ann, project, "cy", "lead")
+    expect accept(cy, other).status() == 404
+    _ = set_role(bo, other, "cy", "analyst")
+    _ = set_role(ann, project, "bo", "lead")
+    expect ann.delete("{project}/members/ann").status() == 204
+
+    first = cy.get("/invitations?limit=1")
+    expect first.text_at("items.0.project_name") == "Dalem"
+    expect cy.get("/invitations?after={first.text_at("next")}").text_at("items.0.invited_by")
+      == "ann"
+
+    retrying = cy.with_header("idempotency-key", "k")
+    for _ in 0..2 { expect accept(retrying, project).status() == 204 }
+    expect cy.get("{project}/members").json_at("items.1") == `{"name":"cy","role":"lead"}`
+    expect cy.get("/invitations").json_at("items") == "[{first.json_at("items.0")}]"
+  })
+}
+
 // ## Comments
 
 fn comment(analyst: TestClient, fit: Str, body: Str) -> Reply {
@@ -803,6 +878,10 @@ test "an analyst's name means the same person everywhere, however it's capitaliz
     _ = sign_up(spelled("dana.lee", signed_up))
     expect anonymous().post("/accounts", login(name)).status() == 409
     dana = as_user("dana").with_login(anonymous().post("/session", login(name)))
+    expect set_role(ann, project, name, "lead").status() == 202
+    expect ann.delete("{project}/members/{name}").status() == 204
+    expect set_role(ann, project, name, "lead").status() == 202
+    expect accept(dana, project).status() == 204
     expect set_role(ann, project, name, "analyst").status() == 204
 
     _ = try_fit(bo, well, 4)
@@ -1124,7 +1203,10 @@ fn Model.take_step(edit self, team: Team, step: Step) {
       @bo = :outsider
     }
     :seat_bo(seat) => {
-      expect set_role(team.ann, team.project, "bo", seat.name).status() == 204
+      is_new = @bo is :outsider
+      expect set_role(team.ann, team.project, "bo", seat.name).status()
+        == if is_new { 202 } else { 204 }
+      expect accept(team.bo, team.project).status() == if is_new { 204 } else { 404 }
       @bo = seat
     }
     :restart => restart_after(1h)
@@ -1181,6 +1263,10 @@ fn set_up_team(name: Str) -> Customer {
   analyst = add_colleague(lead, project, "{name}.analyst")
   _ = add_colleague(lead, project, "{name}.spare")
   leaver = add_colleague(lead, project, "{name}.leaver", "lead")
+  invitee = sign_up("{name}.invitee")
+  _ = set_role(lead, project, "{name}.invitee", "analyst")
+  _ = invitee.delete(invitation_to(project))
+  _ = set_role(lead, project, "{name}.invitee", "analyst")
 
   well = add_well(analyst, project, "{name} well", "{name} aquifer")
   _ = analyst.post("{well}/uploads", upload_body())
@@ -1190,7 +1276,7 @@ fn set_up_team(name: Str) -> Customer {
   _ = save_search(lead, "{name} search", "is_adopted")
 
   Customer {
-    people: [lead, analyst],
+    people: [lead, analyst, invitee],
     refused: [
       (analyst, "PUT /projects/:project/members/:name"),
       (analyst, "PUT DELETE /projects/:project/wells/:well_id/adoption"),
@@ -1204,8 +1290,28 @@ fn set_up_team(name: Str) -> Customer {
 test "each route keeps teams apart" {
   set_time_limit(5m)
   access_test.run(with_server, set_up_team, [
-    // An analyst may work in several teams, so a lead can add anyone by name.
+    // An analyst may work in several teams, so a lead can invite anyone by name.
     :shared_input("PUT /projects/:project/members/:name", "name"),
+    :untested("/invitations/*"),  // The next test has these.
+  ])
+}
+
+// The customer has declined an invitation, and has another waiting.
+fn set_up_invitee(name: Str) -> Customer {
+  (invitee, lead) = (sign_up(name), sign_up("{name}.lead"))
+  project = add_project(lead, name)
+  _ = set_role(lead, project, name, "analyst")
+  _ = invitee.delete(invitation_to(project))
+  _ = set_role(lead, project, name, "analyst")
+  Customer { people: [invitee] }
+}
+
+test "nobody can see or use another's invitation" {
+  set_time_limit(5m)
+  access_test.run(with_server, set_up_invitee, [
+    :untested("/projects/*"),
+    :untested("/fits"),
+    :untested("/searches/*"),
   ])
 }
 

@@ -1,13 +1,13 @@
-// Projects, and who belongs to them.
+// Projects, and who belongs to them. A lead invites a colleague, who joins by accepting.
 import error
 import json { Json }
 import sql { Row }
 import server/db { Page, Tx }
-import server/http { Created, SignedIn }
+import server/http { Created, Response, SignedIn }
 import server/row
 import server/row_ids { Id }
 import server/verbs { Verbs }
-import ./access { Lead, Member, Projects, Role }
+import ./access { Lead, Member, Projects, Received, Role }
 import ./fields { Name, Paging }
 
 pub fn add_routes(edit router: http.Router<Text>) {
@@ -16,6 +16,10 @@ pub fn add_routes(edit router: http.Router<Text>) {
   router.query("GET /projects/:project/members", list_members)
   router.change("PUT /projects/:project/members/:name", set_member)
   router.change("DELETE /projects/:project/members/:name", remove_member)
+  router.query("GET /projects/:project/invitations", list_invitees)
+  router.query("GET /invitations", list_invitations)
+  router.change("PUT /invitations/:project", access.accept_invitation)
+  router.change("DELETE /invitations/:project", access.decline_invitation)
 }
 
 data NewProject is Json { name: Name }
@@ -45,17 +49,43 @@ fn list_members(member: Member, edit tx: Tx, paging: Paging) -> Page<Colleague> 
 
 data NewRole is Json { role: Role }
 
-// Adds a colleague, or changes their role. The name has to be taken already, or whoever signed up
-// with it later would be let in.
-fn set_member(lead: Lead, edit tx: Tx, name: Str, new: NewRole) {
+// Changes a member's role, or invites anyone else. The name has to be taken already, or whoever
+// signed up with it later could accept.
+fn set_member(lead: Lead, edit tx: Tx, name: Str, new: NewRole) -> Response {
   who = name.lower_ascii()
   if not access.has_account(edit tx, who) { fail error.not_found("nobody has that name") }
+  if tx.execute_one<Colleague>(access.role_change<Colleague>(lead, who, new.role)) is not none {
+    return http.empty(204)
+  }
+
   tx.execute("""
-    insert into {access.editable_memberships(lead)} (who, role) values ({who}, {new.role})
-    on conflict (tenant, who) do update set role = excluded.role
+    insert into {access.editable_invitations(lead.member)} (invitee, role, invited_by)
+    values ({who}, {new.role}, {lead.member.name})
+    on conflict (project, invitee) do update set role = excluded.role, invited_by = excluded.invited_by
     """)
+  http.empty(202)
 }
 
+// Withdraws an invitation, or removes a member. Nobody is both invited and a member.
 fn remove_member(member: Member, edit tx: Tx, name: Str) {
-  tx.must_change(access.removal_of(name.lower_ascii(), member))
+  who = name.lower_ascii()
+  if member.role is :lead {
+    withdrawn = tx.execute_one<Invitee>(
+      "delete from {access.editable_invitations(member)} where invitee = {who} returning *"
+    )
+    if withdrawn is not none { return }
+  }
+
+  tx.must_change(access.removal_of(who, member))
+}
+
+data Invitee is Json { name: Text, role: Role, invited_by: Text }
+Invitee is Row { name as "invitee" }
+
+fn list_invitees(member: Member, edit tx: Tx, paging: Paging) -> Page<Invitee> {
+  tx.page<Invitee>(access.invitations(member), "invitee", paging.page())
+}
+
+fn list_invitations(caller: SignedIn<Text>, edit tx: Tx, paging: Paging) -> Page<Received> {
+  tx.page<Received>(access.invitations_to(caller), "project_name, project", paging.page())
 }
