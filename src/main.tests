@@ -12,6 +12,7 @@ import server/scenarios {
 }
 import server/test_db
 import server/two_worlds
+import ./access { Role }
 import ./readings { Reading }
 
 with scenarios
@@ -613,6 +614,164 @@ test "an invitation stands when its sender leaves, and is for its own project al
     for _ in 0..2 { expect accept(retrying, project).status() == 204 }
     expect cy.get("{project}/members").json_at("items.1") == `{"name":"cy","role":"lead"}`
     expect cy.get("/invitations").json_at("items") == "[{first.json_at("items.0")}]"
+  })
+}
+
+test "an acceptance that races a lead's change ends as if they had taken turns" {
+  with_team(Team { ann, project, .. } => {
+    cy = sign_up("cy")
+    _ = set_role(ann, project, "cy", "analyst")
+    (accepter, is_withdrawn) = (each(0, 1), each(false, true))
+    statuses = tasks.map_index(2, i => {
+      if i == accepter { return accept(cy, project).status() }
+      if is_withdrawn { return ann.delete("{project}/members/cy").status() }
+      set_role(ann, project, "cy", "lead").status()
+    })
+
+    expect ann.get("{project}/invitations").int_at("items.size") == 0
+    if is_withdrawn {
+      expect statuses[1 - accepter] == 204 and statuses[accepter] is 204 | 404
+      expect cy.get("{project}/members").status() == 404
+    } else {
+      expect statuses[accepter] == 204 and statuses[1 - accepter] is 202 | 204
+      expect cy.get("{project}/members").json_at("items.2") == `{"name":"cy","role":"lead"}`
+    }
+  })
+}
+
+test "an invitation that's accepted and declined at once is used just once" {
+  with_team(Team { ann, project, .. } => {
+    cy = sign_up("cy")
+    _ = set_role(ann, project, "cy", "analyst")
+    accepter = each(0, 1)
+    statuses = tasks.map_index(2, i => {
+      if i == accepter {
+        accept(cy, project).status()
+      } else {
+        cy.delete(invitation_to(project)).status()
+      }
+    })
+
+    expect statuses.sorted() == [204, 404]
+    expect cy.get("/projects").int_at("items.size") == if statuses[accepter] == 204 { 1 } else { 0 }
+  })
+}
+
+test "the members of a database from before invitations stay" {
+  before = database.Migrations.steps[..26]  // The next is create_invitation.
+  old_rows: [Sql; 1] = [
+    """
+      with added as (insert into project (id, name, created_by) values ('tenant:1', 'Dalem', 'ann'))
+      insert into st_seat (tenant, who, role) values ('tenant:1', 'ann', 'lead'), ('tenant:1', 'bo', 'analyst')
+      """,
+  ]
+
+  test_db.run(main, before, inserts: old_rows, () => {
+    bo = sign_up("bo")
+    expect bo.get("/projects/tenant:1/members").int_at("items.size") == 2
+    expect bo.get("/projects/tenant:1/invitations").int_at("items.size") == 0
+  })
+}
+
+// A plain model of who is in one project, and who is invited to it.
+
+type Joiner = ann | bo | cy
+
+type Move =
+  | set_role(by: Joiner, who: Joiner, role: Role)
+  | remove(by: Joiner, who: Joiner)
+  | accept(Joiner)
+  | decline(Joiner)
+
+type Moves = List<Move> where it.size <= 24
+
+data Roster { roles: [Role?; 3], invited: [(Role, Joiner)?; 3] }
+
+// Makes the move in the model, and returns the status that it should get.
+fn Roster.make(edit self, move: Move) -> Int {
+  match move {
+    :set_role(by, who, role) => {
+      own_role = @roles[Int(by)] else return 404
+      if own_role is not :lead { return 403 }
+      if @roles[Int(who)] is not none { return @reseat(who, role) }
+      @invited[Int(who)] = (role, by)
+      202
+    }
+    :remove(by, who) => {
+      own_role = @roles[Int(by)] else return 404
+      if own_role is not :lead and who != by { return 403 }
+      if @roles[Int(who)] is not none { return @reseat(who, none) }
+      if @invited[Int(who)].take() is none { 404 } else { 204 }
+    }
+    :accept(who) => {
+      (role, _) = @invited[Int(who)].take() else return 404
+      @reseat(who, role)
+    }
+    :decline(who) => if @invited[Int(who)].take() is none { 404 } else { 204 }
+  }
+}
+
+fn Roster.reseat(edit self, who: Joiner, role: Role?) -> Int {
+  var roles = @roles
+  roles[Int(who)] = role
+  if not roles.has(some(Role.lead)) { return 409 }
+  @roles = roles
+  204
+}
+
+fn Roster.compare(self, clients: [TestClient], project: Str) {
+  members = Joiner.all.filter_map(who => {
+    json.object().text("name", who.name).text("role", (try @roles[Int(who)]).name).finish()
+  })
+
+  invitees = Joiner.all.filter_map(who => {
+    (role, by) = try @invited[Int(who)]
+    json.object()
+      .text("name", who.name)
+      .text("role", role.name)
+      .text("invited_by", by.name)
+      .finish()
+  })
+
+  for i, client in clients {
+    expect client.get("/invitations").int_at("items.size")
+      == if @invited[i] is none { 0 } else { 1 }
+    for (list, items) in [("members", members), ("invitations", invitees)] {
+      reply = client.get("{project}/{list}")
+      if @roles[i] is none {
+        expect reply.status() == 404
+      } else {
+        expect reply.json_at("items") == "[{items.join(",")}]"
+      }
+    }
+  }
+}
+
+test "nobody joins a project but by accepting a lead's invitation" (moves: Moves) {
+  set_time_limit(120s)
+  with_server(() => {
+    clients = Joiner.all.map(who => sign_up(who.name))
+    project = add_project(clients[0])
+    var roster = Roster { roles: [:lead, none, none], invited: [none; 3] }
+
+    // There are two leads and an invitee from the start, so that even a short run has a use for
+    // them.
+    opening: List<Move> = [
+      :set_role(:ann, :bo, :lead),
+      :accept(:bo),
+      :set_role(:ann, :cy, :analyst),
+    ]
+    for move in opening + moves {
+      reply = match move {
+        :set_role(by, who, role) => set_role(clients[Int(by)], project, who.name, role.name)
+        :remove(by, who) => clients[Int(by)].delete("{project}/members/{who.name}")
+        :accept(who) => accept(clients[Int(who)], project)
+        :decline(who) => clients[Int(who)].delete(invitation_to(project))
+      }
+
+      expect reply.status() == roster.make(move)
+      roster.compare(clients, project)
+    }
   })
 }
 
