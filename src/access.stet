@@ -205,6 +205,20 @@ pub fn well_insertion<R: Row>(
     """
 }
 
+// Keeps whichever value is none. Returns the changed row, or no row if there's no such well.
+pub fn well_update<R: Row>(
+  lead: Lead,
+  id: Int,
+  name: Str?,
+  aquifer: Str?,
+) -> sql.Statement<sql.Returning<R>> {
+  """
+    update {Wells.writable(lead.member.project)}
+    set name = coalesce({name}, name), aquifer = coalesce({aquifer}, aquifer)
+    where id = {id} returning *
+    """
+}
+
 pub type Uploads {}
 
 Uploads is tables.OfTenant {
@@ -228,7 +242,8 @@ pub Fits is row_ids.Table {
 
 pub fn fits(member: Member) -> sql.Rows<Fits> { Fits.readable(member.project) }
 
-// The only way to change these tables' rows. package.stet keeps it for well_state.stet.
+// The only way to change a well's uploads, fits and adoption. package.stet keeps it for
+// well_state.stet.
 pub fn well_tables(member: Member) -> db_group.OwnedTables {
   db_group.owned_tables(Wells.writable(member.project))
     .with_table(Uploads.writable(member.project))

@@ -24,7 +24,7 @@ import ./well_state
 import ./wells
 
 // Only these write to the database, so a new route can't go round the rules of `well_state.change`.
-// Of the others, only `add_well` touches a well's tables, and it sets just a name and an aquifer.
+// Of the others, only those of wells.stet touch a well's tables, to set a name and an aquifer.
 claim never uses Db.write except [
   well_state.change,
   accounts.add_account,
@@ -34,6 +34,7 @@ claim never uses Db.write except [
   access.accept_invitation,
   access.decline_invitation,
   wells.add_well,
+  wells.edit_well,
   comments.add_comment,
   search.save_search,
   search.delete_search,
