@@ -37,6 +37,10 @@ pub fn has_account(edit tx: Tx, name: Str) -> Bool {
 
 pub fn new_accounts() -> sql.WriteOnly<Accounts, sql.ToAdd> { Accounts.whole().any_owner_insert() }
 
+pub fn own_account(caller: SignedIn<Text>) -> sql.Writable<Accounts> {
+  Accounts.writable(caller.owner())
+}
+
 // ## Projects
 // Everything that a team shares belongs to one project.
 

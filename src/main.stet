@@ -28,6 +28,7 @@ import ./wells
 claim never uses Db.write except [
   well_state.change,
   accounts.add_account,
+  accounts.change_password,
   projects.add_project,
   projects.set_member,
   projects.remove_member,

@@ -62,6 +62,95 @@ test "signing in takes the right password, and signing out ends just that sessio
   })
 }
 
+fn sign_in(name: Str, password: Str = "correct horse battery") -> Reply {
+  anonymous().post("/session", login(name, password))
+}
+
+fn change_password(analyst: TestClient, new: Str, current: Str = "correct horse battery") -> Reply {
+  analyst.put(
+    "/password",
+    json.object().text("password", current).text("new_password", new).finish(),
+  )
+}
+
+test "changing a password takes the old one, and ends just that analyst's other sessions" {
+  with_server(() => {
+    (laptop, bo) = (sign_up("ann"), sign_up("bo"))
+    tablet = as_user("ann").with_login(sign_in("ann"))
+    wrong = change_password(laptop, "a new long phrase", "not her password")
+    expect wrong.status() == 401 and wrong.body == sign_in("ann", "not her password").body
+    short = change_password(laptop, "short")
+    expect short.status() == 400 and short.text_at("code") == "bad_password"
+    for client in [laptop, tablet] { expect client.get("/projects").status() == 200 }
+
+    expect change_password(laptop, "a new long phrase").status() == 204
+    expect laptop.get("/projects").status() == 200 and tablet.get("/projects").status() == 401
+    expect sign_in("ann").status() == 401 and sign_in("ann", "a new long phrase").status() == 201
+    expect bo.get("/projects").status() == 200 and sign_in("bo").status() == 201
+  })
+}
+
+test "a new password is refused just as it would be at sign-up" {
+  with_server(() => {
+    bad = each("", "kq7#vz2", "iloveyou", "dana.lee-2", "Dana.Lee-2", "x".repeat(4097))
+    at_sign_up = anonymous().post("/accounts", login("dana.lee-2", bad))
+    refused = change_password(sign_up("dana.lee-2"), bad)
+    expect refused.status() == 400 and refused.body == at_sign_up.body
+    expect sign_in("dana.lee-2").status() == 201
+  })
+}
+
+test "wrong passwords are slowed alike, and counted together, at sign-in and at a change" {
+  with_server(() => {
+    ann = sign_up("ann")
+    (every_nth, started) = (each(1, 2, 99), Clock.now())
+    for n in 1..=15 {
+      guess = "wrong guess {n}"
+      reply = if n % every_nth == 0 {
+        change_password(ann, "a new long phrase", guess)
+      } else {
+        sign_in("ann", guess)
+      }
+
+      expect reply.status() == 401
+    }
+
+    // Five are free, and then there's one every 1.5 s.
+    expect 14s <= Clock.now() - started <= 17s
+  })
+}
+
+test "of two changes at once, one wins, and only its session and password go on" {
+  with_server(() => {
+    clients = [sign_up("ann"), as_user("ann").with_login(sign_in("ann"))]
+    is_same_session = each(false, true)
+    statuses = tasks.map_index(2, i => {
+      change_password(clients[if is_same_session { 0 } else { i }], "new phrase {i}").status()
+    })
+
+    expect statuses.sorted() == [204, 401]
+    for i, status in statuses {
+      expect sign_in("ann", "new phrase {i}").status() == if status == 204 { 201 } else { 401 }
+      goes_on = if is_same_session { i == 0 } else { status == 204 }
+      expect clients[i].get("/projects").status() == if goes_on { 200 } else { 401 }
+    }
+  })
+}
+
+test "a sign-in that races a change of password gets no lasting session" {
+  with_server(() => {
+    (ann, changer) = (sign_up("ann"), each(0, 1))
+    replies = tasks.map_index(2, i => {
+      if i == changer { change_password(ann, "a new long phrase") } else { sign_in("ann") }
+    })
+
+    expect replies[changer].status() == 204
+    raced = replies[1 - changer]
+    expect raced.status() == 401
+      or as_user("ann").with_login(raced).get("/projects").status() == 401
+  })
+}
+
 // Time passes quickest while the server is off.
 fn restart_after(pause: Duration) {
   kill()
