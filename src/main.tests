@@ -1654,7 +1654,9 @@ test "an outsider can't tell what a team has done" {
   two_worlds.run(with_server, worlds => {
     (ann, cy) = (sign_up("ann"), add_rival())
     project = add_project(ann)
+    _ = sign_up("dee")
     _ = worlds.secretly(owner: ann, outsiders: [cy, anonymous()], () => {
+      _ = set_role(ann, project, "dee", "analyst")
       well = add_well(ann, project, "P90", "Chalk")
       _ = ann.post("{well}/uploads", upload_body(slope: 0.6))
       fit_id = try_fit(ann, well, 4).int_at("id")
@@ -1664,6 +1666,7 @@ test "an outsider can't tell what a team has done" {
     })
 
     even_out_ids()
+    for outsider in [cy, anonymous()] { _ = outsider.delete("{project}/members/dee") }
     worlds.also_get(["/fits?filter=is_adopted", "/fits?sort=transmissivity_m2_s&limit=1"])
   })
 }
