@@ -2,6 +2,8 @@
 
 ## Open questions
 - **Should other lists refuse an unknown parameter too?** Only `GET /fits` does. So `GET W/fits?is_current=true` and `GET /searches/:id/fits?aquifer=Sand` still return the whole list, with no warning. Refusing would break a client that sends extra parameters today.
+- **Should removing a lead withdraw the invitations that they sent?** They stand, as the rule below says. So a lead who expects to be removed can invite a second account of their own as a lead, and come back by it. Whoever removes a lead should look through `GET P/invitations`.
+- **Should unwanted invitations be limited?** Anyone who starts a project can invite me, under any project name, and again each time I decline. That only fills my list of invitations, so I should check `invited_by` before I accept.
 
 ## Rules that must always hold
 1. A saved fit holds no point whose u exceeds 0.01 under that fit's own transmissivity and storativity.
@@ -26,7 +28,7 @@
 - Projects and comments can't be edited or deleted, and a well can't be deleted.
 - A lead may change a well's name and aquifer, under the rules for a new well. All of its fits then show, and are found by, the new values. Its uploads, fits and adoption are otherwise untouched.
 - A well's name is unique in its project. Names of wells and aquifers are compared as typed, so "Chalk" isn't "chalk" or "Chalk ".
-- I have at most one invitation to a project, and a new one replaces it. It stands until I accept or decline it, or a lead withdraws it, even if its sender leaves. Until I accept, I'm an outsider, and don't count as a lead.
+- I have at most one invitation to a project, and a new one replaces it. It stands until I accept or decline it, or a lead withdraws it, even if its sender leaves. Until I accept, I'm an outsider who sees just what the invitation says, and don't count as a lead.
 - A project's last lead can't leave or step down. What someone saved stays when they leave.
 - Someone outside a project gets 404 for all of it. An analyst gets 403 for what only a lead may do.
 - A saved search is private, and has a name that's unique among its owner's. It sees the projects that they belong to when it's run.
