@@ -1,9 +1,7 @@
 # Notes
 
 ## Open questions
-- **Should other lists refuse an unknown parameter too?** Only `GET /fits` does. So `GET W/fits?is_current=true` and `GET /searches/:id/fits?aquifer=Sand` still return the whole list, with no warning. Refusing would break a client that sends extra parameters today.
-- **Should removing a lead withdraw the invitations that they sent?** They stand, as the rule below says. So a lead who expects to be removed can invite a second account of their own as a lead, and come back by it. Whoever removes a lead should look through `GET P/invitations`.
-- **Should unwanted invitations be limited?** Anyone who starts a project can invite me, under any project name, and again each time I decline. That only fills my list of invitations, so I should check `invited_by` before I accept.
+None.
 
 ## Rules that must always hold
 1. A saved fit holds no point whose u exceeds 0.01 under that fit's own transmissivity and storativity.
@@ -14,6 +12,9 @@
 6. What a colleague saved is still there the next day: no upload, fit or comment is ever changed or lost.
 7. Nobody outside my project sees or changes its work.
 8. Nobody joins a project unless they started it, or accepted a lead's invitation.
+9. A fit with a warning is adopted only with a lead's reason, and a well only ever shows the reason for its present adoption. An adoption from before there were warnings stands, with no reason.
+10. The same readings and window always get the same line and quality, whether they're tried, saved now, or were saved before fits had a quality.
+11. A warning never rejects a window.
 
 ## Other rules
 - An upload whose rate, distance and readings, in any order, equal the current one's as numbers changes nothing, even at 100 uploads. Any other is a correction, including a copy of an older upload. It replaces all of the readings, and any member may send one.
@@ -23,16 +24,20 @@
 - Times are 0.001 to 1e10 s, drawdowns within 10 km of zero, distances 0.001 to 1e6 m, and pumping rates 1e-9 to 1,000 m³/s.
 - A window has `no_line` if its drawdown is level or falls, or if its slope, t0, T or S is outside 1e-100 to 1e100. A line with an implausible S is saved, since its T can still be of use.
 - Nothing is saved of a rejected window. In naming another, a start that passes only within rounding may be skipped.
+- A half of a window is too close in time to give a slope if all of its times have the same logarithm, as a 64-bit float.
+- A trial saves nothing, and any member may run one on any upload, even if the well has no room for fits.
+- Each adoption replaces the reason, even of the same fit, and whatever withdraws the adoption clears it. A fit with no warning may have a reason too, and a null reason counts as none. `reason_needed` comes after every other refusal.
+- A trial, and each list of fits, refuses an unknown parameter with a 400 that names it. Other lists ignore one.
 - Fits are listed newest first, as are searches that have no sort. Comments are listed oldest first.
 - Ids may have gaps. Those of wells, fits, comments and saved searches are counted across all projects.
 - Projects and comments can't be edited or deleted, and a well can't be deleted.
 - A lead may change a well's name and aquifer, under the rules for a new well. All of its fits then show, and are found by, the new values. Its uploads, fits and adoption are otherwise untouched.
 - A well's name is unique in its project. Names of wells and aquifers are compared as typed, so "Chalk" isn't "chalk" or "Chalk ".
-- I have at most one invitation to a project, and a new one replaces it. It stands until I accept or decline it, or a lead withdraws it, even if its sender leaves. Until I accept, I'm an outsider who sees just what the invitation says, and don't count as a lead.
+- I have at most one invitation to a project, and a new one replaces it. It stands until I accept or decline it, or a lead withdraws it, even if its sender leaves. Until I accept, I'm an outsider who sees just what the invitation says, and don't count as a lead. Nothing limits how often I'm invited.
 - A project's last lead can't leave or step down. What someone saved stays when they leave.
 - Someone outside a project gets 404 for all of it. An analyst gets 403 for what only a lead may do.
 - A saved search is private, and has a name that's unique among its owner's. It sees the projects that they belong to when it's run.
 - A session ends after 7 idle days, or 30 days in all. A password has at least 8 characters, and isn't a common one or the analyst's name.
 - Changing my password takes the old one, and ends all my other sessions. A wrong one changes nothing, and is refused and slowed as a wrong sign-in is. A forgotten password can't be reset.
-- An analyst's name ignores case, begins with a letter, and has up to 64 ASCII letters, digits, dots, dashes and underscores. Other names have up to 100 characters, a comment 4,000, and a filter or a sort 2,000 bytes.
+- An analyst's name ignores case, begins with a letter, and has up to 64 ASCII letters, digits, dots, dashes and underscores. Other names have up to 100 characters, a comment or an adoption's reason 4,000, and a filter or a sort 2,000 bytes.
 - Quotas get 409: 1,000 projects started and 1,000 saved searches for an analyst, 10,000 wells for a project, 100 uploads and 10,000 fits for a well, and 1,000 comments for a fit. One address may sign up 100 times at once and then 100 an hour, and gets 429 past that.
