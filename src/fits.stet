@@ -5,7 +5,7 @@ import json { Json }
 import sql { Row }
 import server/db { Page, Tx }
 import server/db_group
-import server/http { Created, Reply }
+import server/http { Created, Reply, Request }
 import server/row_ids { Id }
 import server/verbs { Verbs }
 import ./access { Fits, Member, Uploads, Wells }
@@ -52,7 +52,14 @@ fn views_for(member: Member) -> sql.Rows<FitView> {
   views(access.fits(member), access.wells(member))
 }
 
-fn list_fits(member: Member, edit tx: Tx, well_id: Int, paging: Paging) -> Page<FitView> {
+fn list_fits(
+  member: Member,
+  edit tx: Tx,
+  request: Request,
+  well_id: Int,
+  paging: Paging,
+) -> Page<FitView> {
+  fields.allow_only_paging(request)
   well = wells.find_well(member, edit tx, well_id)
   tx.page<FitView>(views_for(member).where("well_id = {well.id}"), "id desc", paging.page())
 }

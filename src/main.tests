@@ -1094,6 +1094,27 @@ test "a saved search finds later fits, and is its owner's alone" {
   })
 }
 
+test "a well's fits and a saved search take only after and limit, and other lists take anything" {
+  with_team(Team { ann, bo, project, well } => {
+    for first in [4, 5] { _ = try_fit(bo, well, first) }
+    saved = "/searches/{save_search(ann, "All", "").int_at("id")}"
+    for list in ["{well}/fits", "{saved}/fits"] {
+      after = ann.get("{list}?limit=1").text_at("next")
+      expect ann.get("{list}?limit=5&after={after}").int_at("items.size") == 1
+      for name in ["warning_count", "filter", "sort", "Limit"] {
+        refused = ann.get("{list}?limit=1&{name}=0")
+        expect refused.status() == 400 and refused.text_at("field") == name
+      }
+    }
+
+    for list in ["/projects", "/searches", "{project}/wells", "{well}/uploads"] {
+      expect ann.get("{list}?aquifer=Chalk").body == ann.get(list).body
+    }
+
+    expect sign_up("cy").get("{well}/fits?aquifer=Sand").status() == 404
+  })
+}
+
 test "a search is saved only if it can be run, and its name is free" {
   with_server(() => {
     ann = sign_up("ann")

@@ -4,7 +4,6 @@ import error
 import filters
 import json { Json }
 import sql { Row }
-import url
 import server/db { Page, Tx }
 import server/db_query
 import server/http { Created, Request, SignedIn }
@@ -38,13 +37,11 @@ fn search_fits(
   search: Search,
   paging: Paging,
 ) -> Page<FitView> {
-  // The library would ignore ?aquifer=Sand, and every fit would seem to match it.
-  for url.Param { name, .. } in url.parse_query(request.target().cut('?').1 else "") {
-    if name is not "filter" | "sort" | "after" | "limit" {
-      fail error.with_field(error.bad_request("isn't one of filter, sort, after and limit"), name)
-    }
-  }
-
+  fields.allow_only(
+    request,
+    ["filter", "sort", "after", "limit"],
+    "isn't one of filter, sort, after and limit",
+  )
   query_for(caller, search).page_in<FitView>(edit tx, paging.page())
 }
 
@@ -116,7 +113,14 @@ fn list_searches(caller: SignedIn<Text>, edit tx: Tx, paging: Paging) -> Page<Sa
   tx.page<Saved>(access.saved_searches(caller), "name", paging.page())
 }
 
-fn run_search(caller: SignedIn<Text>, edit tx: Tx, id: Int, paging: Paging) -> Page<FitView> {
+fn run_search(
+  caller: SignedIn<Text>,
+  edit tx: Tx,
+  request: Request,
+  id: Int,
+  paging: Paging,
+) -> Page<FitView> {
+  fields.allow_only_paging(request)
   saved = error.found(tx.find<Saved>(access.saved_searches(caller), id))
   query = query_for(caller, Search { filter: saved.filter, sort: saved.sort })
   query.page_in<FitView>(edit tx, paging.page())
