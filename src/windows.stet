@@ -137,7 +137,7 @@ fn trial_line(measured: Measurements, window: Window) -> Line? {
   jacob.line_through(points_in(measured, window), measured.pumping_rate_m3_s, measured.distance_m)
 }
 
-fn points_in(measured: Measurements, window: Window) -> [Reading] {
+pub fn points_in(measured: Measurements, window: Window) -> [Reading] {
   measured.series.readings[window.first_reading - 1..window.last_reading]
 }
 
