@@ -79,7 +79,7 @@ Verdict is Reply {
   fn respond(take self) -> http.Response {
     match take self {
       :saved(view) => Created(view).respond()
-      :rejected(rejection) => http.json(422, json.encode(rejection))
+      :rejected(rejection) => rejection.response()
     }
   }
 }
@@ -125,17 +125,19 @@ fn try_window(locked: Locked, target: Target, window: Window, analyst: Str) -> w
 // ## Rejecting a window
 
 // Where to start again, and where to end. `u` is under the rejected window's line.
-data Point is Json { number: Int, elapsed_s: F64, u: F64, last_reading: Int }
+pub data Point is Json { number: Int, elapsed_s: F64, u: F64, last_reading: Int }
 
 // Only a window that's too early has the last two, and its `earliest_kept` may be null.
-data Rejection is Json {
+pub data Rejection is Json {
   error: Literal,
   code: Literal,
   trial: Line? = none,
   earliest_kept: Point?? = none,
 }
 
-fn rejection_for(refusal: Refusal, measured: Measurements) -> Rejection {
+pub fn Rejection.response(self) -> http.Response { http.json(422, json.encode(self)) }
+
+pub fn rejection_for(refusal: Refusal, measured: Measurements) -> Rejection {
   match refusal {
     :no_such_reading => Rejection {
       error: "the upload has no such reading",

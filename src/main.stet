@@ -19,6 +19,7 @@ import ./database
 import ./fits
 import ./projects
 import ./search
+import ./trials
 import ./uploads
 import ./well_state
 import ./wells
@@ -47,6 +48,7 @@ fn add_routes(edit router: http.Router<Text>) {
   wells.add_routes(edit router)
   uploads.add_routes(edit router)
   fits.add_routes(edit router)
+  trials.add_routes(edit router)
   adoption.add_routes(edit router)
   comments.add_routes(edit router)
   search.add_routes(edit router)

@@ -483,6 +483,143 @@ test "a retry doesn't save a fit twice, even if a reply is lost" {
   })
 }
 
+// ## Trials
+
+// Three wells whose true T is 0.005: C is clean, D is near a barrier, and E is near a river.
+const day_times: List<F64> = theis_times + [57_600.0, 86_400.0]
+
+const clean: List<F64> = [
+  0.332, 0.437, 0.579, 0.688, 0.798, 0.862, 0.972, 1.082, 1.193, 1.303, 1.413, 1.478,
+]
+
+const barrier: List<F64> = [
+  0.332, 0.437, 0.579, 0.688, 0.799, 0.868, 1.001, 1.161, 1.345, 1.545, 1.755, 1.880,
+]
+
+const river: List<F64> = [
+  0.332, 0.437, 0.579, 0.686, 0.782, 0.827, 0.883, 0.916, 0.934, 0.944, 0.949, 0.950,
+]
+
+fn readings_at(elapsed: [F64], drawdowns: [F64]) -> List<Reading> {
+  List.filled_by(elapsed.size, i => Reading { elapsed_s: elapsed[i], drawdown_m: drawdowns[i] })
+}
+
+// Returns the path of a new well, whose first upload has these drawdowns.
+fn add_day_well(team: Team, name: Str, drawdowns: [F64]) -> Text {
+  well = add_well(team.bo, team.project, name)
+  expect send_readings(team.bo, well, readings_at(day_times, drawdowns)).status() == 201
+  well
+}
+
+fn trial_path(well: Str, first: Int, last: Int, upload: Int = 1) -> Text {
+  "{well}/uploads/{upload}/trial?first_reading={first}&last_reading={last}"
+}
+
+fn rounds_to(reply: Reply, path: Str, expected: F64, place: F64 = 0.001) -> Bool {
+  reply.json_at(path).to_float() is some(actual) and actual.is_near(expected, place / 2.0)
+}
+
+// The measures are `log_cycles`, `scatter`, `bend` and `early_gap`, in that order.
+fn expect_quality(reply: Reply, measures: [F64], warnings: [Str]) {
+  for i, name in ["log_cycles", "scatter", "bend", "early_gap"] {
+    expect rounds_to(reply, "quality.{name}", measures[i])
+  }
+
+  expect reply.json_at("quality.warnings") == json.encode(warnings)
+  expect reply.int_at("quality.warning_count") == warnings.size
+}
+
+test "a trial shows a window's line, quality and residuals, and saves nothing" {
+  with_team(Team { bo, project, .. } => {
+    well = add_well(bo, project, "H")
+    _ = send_readings(bo, well, readings_at([100_000.0, 1000.0, 10_000.0], [2.5, 1.5, 1.8]))
+    tried = bo.get(trial_path(well, 1, 3))
+    expect tried.status() == 200 and is_close(tried, "line.slope_m", 0.5)
+    expect_quality(tried, [2.0, 0.189, 0.8, 0.133], ["scattered", "bent", "misses_early"])
+    for i, (elapsed_s, drawdown_m, fifteenths) in [
+      (1e3, 1.5, 1.0),
+      (1e4, 1.8, -2.0),
+      (1e5, 2.5, 1.0),
+    ] {
+      expect tried.int_at("readings.{i}.number") == i + 1
+      expect is_close(tried, "readings.{i}.elapsed_s", elapsed_s)
+      expect is_close(tried, "readings.{i}.drawdown_m", drawdown_m)
+      expect is_close(tried, "readings.{i}.residual_m", fifteenths / 15.0)
+    }
+
+    expect bo.get("{well}/fits").int_at("items.size") == 0
+  })
+}
+
+test "a trial shows the readings before its window, even once the upload is corrected" {
+  with_team(team => {
+    (bo, well) = (team.bo, add_day_well(team, "D", barrier))
+    tried = bo.get(trial_path(well, 9, 12))
+    expect tried.int_at("readings.size") == 12
+    expect rounds_to(tried, "readings.0.residual_m", 0.627)
+    expect rounds_to(tried, "readings.4.residual_m", 0.199)
+    expect rounds_to(tried, "readings.4.u", 0.0755, place: 1e-4)
+    expect rounds_to(tried, "line.transmissivity_m2_s", 0.002664, place: 1e-6)
+    expect_quality(tried, [0.778, 0.004, 0.042, 0.290], ["misses_early"])
+
+    saved = try_fit(bo, well, 9, 12)
+    for part in ["line", "largest_u"] { expect saved.json_at(part) == tried.json_at(part) }
+
+    expect send_readings(bo, well, readings_at(day_times, clean)).status() == 201
+    expect bo.get(trial_path(well, 9, 12)).body == tried.body
+    expect bo.get(trial_path(well, 9, 12, upload: 2)).json_at("quality.warnings") == "[]"
+  })
+}
+
+test "a trial is rejected just as saving its window is" {
+  with_team(team => {
+    (bo, well) = (team.bo, add_day_well(team, "D", barrier))
+    named = bo.get(trial_path(well, 4, 12))
+    expect named.int_at("earliest_kept.number") == 9
+    expect named.int_at("earliest_kept.last_reading") == 12
+
+    falling = add_day_well(team, "F", barrier.reversed())
+    for (to, first, last, code) in [
+      (well, 4, 12, "too_early"),
+      (well, 12, 9, "too_short"),
+      (well, 9, 13, "no_such_reading"),
+      (well, -1, 12, "no_such_reading"),
+      (falling, 9, 12, "no_line"),
+    ] {
+      tried = bo.get(trial_path(to, first, last))
+      expect tried.status() == 422 and tried.text_at("code") == code
+      expect tried.body == try_fit(bo, to, first, last).body
+    }
+  })
+}
+
+test "a trial takes a member, an upload that exists, and just its two parameters" {
+  with_team(Team { bo, project, well, .. } => {
+    for (query, field) in [
+      ("first_reading=4", "last_reading"),
+      ("last_reading=7", "first_reading"),
+      ("first_reading=&last_reading=7", "first_reading"),
+      ("first_reading=4.5&last_reading=7", "first_reading"),
+      ("first_reading=4&last_reading=end", "last_reading"),
+      ("first_reading=4&last_reading=7&last_reading=6", "last_reading"),
+      ("first_reading=4&last_reading=7&limit=1", "limit"),
+    ] {
+      refused = bo.get("{well}/uploads/1/trial?{query}")
+      expect refused.status() == 400 and refused.text_at("field") == field
+    }
+
+    expect bo.get(trial_path(well, 4, 7, upload: 2)).status() == 404
+    expect bo.get(trial_path(add_well(bo, project, "P90"), 4, 7)).status() == 404
+
+    // The access test can't tell whose numbers a trial shows, so this also asks by way of a project
+    // that the outsider does belong to.
+    cy = sign_up("cy")
+    for path in [well, well.replace(project, add_project(cy))] {
+      expect cy.get(trial_path(path, 4, 7)).status() == 404
+    }
+  })
+}
+
 // ## Adoption
 
 fn adopt(lead: TestClient, well: Str, fit_id: Int) -> Reply {
@@ -1361,6 +1498,7 @@ test "a well can have 10,000 fits" {
 
     expect try_fit(bo, well, 4).status() == 201
     expect is_over_quota(try_fit(bo, well, 4), "10,000 fits")
+    expect bo.get(trial_path(well, 4, 7)).status() == 200
 
     other = add_well(bo, project, "P90")
     _ = bo.post("{other}/uploads", upload_body())
@@ -1608,6 +1746,7 @@ fn set_up_team(name: Str) -> Customer {
 
   well = add_well(analyst, project, "{name} well", "{name} aquifer")
   _ = analyst.post("{well}/uploads", upload_body())
+  _ = analyst.get(trial_path(well, 4, 7))
   fit_id = try_fit(analyst, well, 4).int_at("id")
   _ = adopt(lead, well, fit_id)
   _ = comment(analyst, "{project}/fits/{fit_id}", "{name} comment")
