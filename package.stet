@@ -8,4 +8,5 @@ limits src/main.stet
   // One file says which rows a statement can reach. Plain SQL can reach any (stet doc POSTGRES).
   only src/access may use server/tables
   only src/well_state may use src/access.well_tables
+  only src/old_fits may use src/access.unassessed_fits, src/access.all_uploads, src/access.new_qualities
   nobody may use db.unchecked

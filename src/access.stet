@@ -246,12 +246,42 @@ pub Fits is row_ids.Table {
 
 pub fn fits(member: Member) -> sql.Rows<Fits> { Fits.readable(member.project) }
 
+pub type Qualities {}
+
+Qualities is tables.OfTenant {
+  name = "fit_quality"
+  tenant_column = "project"
+}
+
 // The only way to change a well's uploads, fits and adoption. package.stet keeps it for
 // well_state.stet.
 pub fn well_tables(member: Member) -> db_group.OwnedTables {
   db_group.owned_tables(Wells.writable(member.project))
     .with_table(Uploads.writable(member.project))
     .with_table(Fits.writable(member.project))
+    .with_table(Qualities.writable(member.project))
+}
+
+// ## Fits that have no quality yet
+// These reach every project, so package.stet keeps them for old_fits.stet, which runs at startup.
+
+data QualityKey is Row { project: Text, well_id: Int, fit_id: Int }
+
+pub fn unassessed_fits<R: Row + record of Row>() -> sql.Rows<R> {
+  assessed = Qualities.whole().any_owner_read<QualityKey>("true")
+  Fits.whole().any_owner_read<R>("""
+    not exists (
+      select 1 from {assessed} q
+      where q.project = fit.project and q.well_id = fit.well_id and q.fit_id = fit.id)
+    """)
+}
+
+pub fn all_uploads<R: Row + record of Row>() -> sql.Rows<R> {
+  Uploads.whole().any_owner_read<R>("true")
+}
+
+pub fn new_qualities() -> sql.WriteOnly<Qualities, sql.ToAdd> {
+  Qualities.whole().any_owner_insert()
 }
 
 // ## Comments

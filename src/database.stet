@@ -192,5 +192,31 @@ pub Migrations is db.Schema {
         create index invitation_by_invitee on invitation (invitee, project)
         """,
     ),
+    // A table of its own lets earlier fits gain a quality while their rows stay final.
+    // old_fits.stet fills it. An older build would save fits without one, so it mustn't start.
+    db.step(
+      "create_fit_quality",
+      """
+        create table fit_quality (
+          project text not null,
+          well_id bigint not null,
+          fit_id bigint not null,
+          log_cycles float8 not null,
+          scatter float8 not null,
+          bend float8 not null,
+          early_gap float8 not null,
+          warning_count bigint not null,
+          warnings text not null,
+          primary key (project, well_id, fit_id),
+          foreign key (project, fit_id) references fit (project, id))
+        """,
+    ).block_rollback(),
+    db_rules.on_insert(
+      "fit_has_quality",
+      "fit",
+      "exists (select 1 from fit_quality q where q.project = new.project and q.well_id = new.well_id and q.fit_id = new.id)",
+    ),
+    db_rules.on_update("quality_is_final", "fit_quality", "false").ignorable(),
+    db_rules.on_delete("quality_is_kept", "fit_quality", "false").ignorable(),
   ]
 }

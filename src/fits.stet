@@ -11,6 +11,7 @@ import server/verbs { Verbs }
 import ./access { Fits, Member, Uploads, Wells }
 import ./fields { Paging }
 import ./jacob { Line }
+import ./quality
 import ./readings { Measurements }
 import ./well_state { Locked, Target }
 import ./windows { Refusal, Window }
@@ -93,7 +94,7 @@ fn add_fit(member: Member, edit tx: Tx, well_id: Int, new: NewFit) -> Verdict {
     Target { well_id, upload: new.upload, fit_id },
     (locked, target, by) => {
       if locked.fit is not none { panic("a new id has no fit yet") }
-      locked.fit = try_window(locked, target, window, by.name)
+      save_window(edit locked, target, window, by.name)
     },
   ) catch Rejection(rejection) {
     return :rejected(rejection)
@@ -102,7 +103,7 @@ fn add_fit(member: Member, edit tx: Tx, well_id: Int, new: NewFit) -> Verdict {
   :saved(find_fit(member, edit tx, fit_id))
 }
 
-fn try_window(locked: Locked, target: Target, window: Window, analyst: Str) -> well_state.Fit {
+fn save_window(edit locked: Locked, target: Target, window: Window, analyst: Str) {
   number = target.upload else panic("a new fit's target names its upload")
   upload = locked.upload else fail error.not_found("the well has no such upload")
   if locked.well.current_upload != number {
@@ -111,7 +112,8 @@ fn try_window(locked: Locked, target: Target, window: Window, analyst: Str) -> w
 
   measured = upload.measurements()
   line = windows.fit(measured, window) catch refusal { fail rejection_for(refusal, measured) }
-  well_state.Fit {
+  locked.quality = quality.assess(measured, window, line)
+  locked.fit = well_state.Fit {
     upload: number,
     window,
     from_s: measured.series.readings[window.first_reading - 1].elapsed_s,

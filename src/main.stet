@@ -17,6 +17,7 @@ import ./adoption
 import ./comments
 import ./database
 import ./fits
+import ./old_fits
 import ./projects
 import ./search
 import ./trials
@@ -25,9 +26,11 @@ import ./well_state
 import ./wells
 
 // Only these write to the database, so a new route can't go round the rules of `well_state.change`.
-// Of the others, only those of wells.stet touch a well's tables, to set a name and an aquifer.
+// Of the others, only two modules touch a well's tables: wells.stet sets a name and an aquifer, and
+// old_fits.stet adds the qualities that are missing.
 claim never uses Db.write except [
   well_state.change,
+  old_fits.assess_all,
   accounts.add_account,
   accounts.change_password,
   projects.add_project,
@@ -71,6 +74,7 @@ fn main() {
   // handler has checked is still true when it commits.
   var opened = db.open_from_settings(db.all_serializable())
   opened.migrate<database.Migrations>()
+  with Db = opened { old_fits.assess_all() }
 
   cores.each(config.core_count(port), _ => {
     with Db = opened {

@@ -1002,6 +1002,83 @@ test "nobody joins a project but by accepting a lead's invitation" (moves: Moves
   })
 }
 
+// ## Fits from before there was a quality
+
+fn stored_series(drawdowns: [F64]) -> Text {
+  json.object().put("readings", readings_at(day_times, drawdowns)).finish()
+}
+
+const old_project = "/projects/tenant:1"
+
+// Ann's team adopted fit 1, of E. They also saved fit 2, of D, and then corrected that well with
+// C's drawdowns. The lines are the ones that the older build saved.
+fn with_old_fits(more_rows: [Sql], scene: fn(TestClient)) {
+  before = database.Migrations.steps[..27]  // The next is create_fit_quality.
+  old_rows: List<Sql> = [
+    """
+      with added as (insert into project (id, name, created_by) values ('tenant:1', 'Dalem', 'ann'))
+      insert into st_seat (tenant, who, role) values ('tenant:1', 'ann', 'lead')
+      """,
+    "insert into well (project, name, aquifer) values ('tenant:1', 'E', 'Sand'), ('tenant:1', 'D', 'Sand')",
+    """
+      insert into upload (project, well_id, number, series, pumping_rate_m3_s, distance_m,
+        reading_count, uploaded_by)
+      select 'tenant:1', *, 0.01, 30, 12, 'ann'
+      from (values (1, 1, {stored_series(river)}), (2, 1, {stored_series(barrier)}),
+        (2, 2, {stored_series(clean)})) sent
+      """,
+    """
+      insert into fit (project, upload, first_reading, last_reading, from_s, to_s, fitted_by,
+        well_id, slope_m, t0_s, transmissivity_m2_s, storativity, largest_u)
+      select 'tenant:1', 1, 9, 12, 14400, 86400, 'ann', * from (values
+        (1, 0.020623528774463207, 6.217111715032088e-42, 0.0888470163005003,
+          1.3809295647187183e-45, 2.4285592636844097e-46),
+        (2, 0.6878571623750033, 161.1304209295709, 0.0026638364727815714,
+          0.001073062730367095, 0.006294157067561363)) lines
+      """,
+    "update well set current_upload = 1, adopted_fit_id = 1, adopted_by = 'ann' where id = 1",
+    "update well set current_upload = 2 where id = 2",
+  ]
+
+  test_db.run(main, before, inserts: old_rows + more_rows, () => scene(sign_up("ann")))
+}
+
+test "every old fit gains a quality at startup, however many there are" {
+  copies: Sql = """
+    insert into fit (project, well_id, upload, first_reading, last_reading, from_s, to_s, slope_m,
+      t0_s, transmissivity_m2_s, storativity, largest_u, fitted_by)
+    select project, well_id, upload, first_reading, last_reading, from_s, to_s, slope_m,
+      t0_s, transmissivity_m2_s, storativity, largest_u, fitted_by
+    from fit, generate_series(2, 600)
+    """
+
+  with_old_fits([copies], _ => {
+    for _ in 0..2 {
+      counts = test_db.rows("""
+        select concat_ws(' ', well_id, count(*), warnings)
+        from fit_quality group by well_id, warnings order by well_id
+        """)
+
+      expect counts
+        == [[`1 600 ["bent","misses_early","odd_storativity"]`], [`2 600 ["misses_early"]`]]
+      restart_after(1h)
+    }
+  })
+}
+
+test "the database itself refuses a fit with no quality, as an older build would save it" {
+  with_old_fits([], _ => {
+    with db.Pool = db.new_pool(), db.Db = test_db.of_scene() {
+      expect rule_broken_by("""
+        insert into fit (project, well_id, upload, first_reading, last_reading, from_s, to_s,
+          slope_m, t0_s, transmissivity_m2_s, storativity, largest_u, fitted_by)
+        values ('tenant:1', 1, 1, 9, 12, 1, 1, 1, 1, 1, 1, 0, 'ann')
+        """)
+        == "fit_has_quality"
+    }
+  })
+}
+
 // ## Comments
 
 fn comment(analyst: TestClient, fit: Str, body: Str) -> Reply {
@@ -1029,9 +1106,10 @@ fn rule_broken_by(statement: sql.Statement) -> Text {
   "none"
 }
 
-test "the database itself refuses to change or remove an upload, a fit or a comment" {
+test "the database itself refuses to change or remove an upload, a fit, its quality or a comment" {
   with_team(Team { bo, project, well, .. } => {
-    // Nothing refers to the first upload or the second fit, so no foreign key protects them.
+    // Nothing refers to the first upload, and only its quality to the second fit, so no foreign key
+    // gets in the rules' way.
     _ = bo.post("{well}/uploads", upload_body(slope: 0.6))
     _ = comment(bo, "{project}/fits/{try_fit(bo, well, 4, upload: 2).int_at("id")}", "Good")
     _ = try_fit(bo, well, 5, upload: 2)
@@ -1040,7 +1118,12 @@ test "the database itself refuses to change or remove an upload, a fit or a comm
       expect rule_broken_by("update upload set distance_m = 5") == "upload_is_final"
       expect rule_broken_by("delete from upload where number = 1") == "upload_is_kept"
       expect rule_broken_by("update fit set storativity = 1") == "fit_is_final"
-      expect rule_broken_by("delete from fit where from_s > 600") == "fit_is_kept"
+      expect rule_broken_by("""
+        with its_quality as (delete from fit_quality where fit_id = 2) delete from fit where id = 2
+        """)
+        == "fit_is_kept"
+      expect rule_broken_by("update fit_quality set bend = 0") == "quality_is_final"
+      expect rule_broken_by("delete from fit_quality") == "quality_is_kept"
       expect rule_broken_by("update comment set body = 'Bad'") == "comment_is_final"
       expect rule_broken_by("delete from comment") == "comment_is_kept"
     }
@@ -1489,11 +1572,15 @@ test "a well can have 10,000 fits" {
   with_team(Team { bo, project, well, .. } => {
     _ = try_fit(bo, well, 4)
     run_sql("""
-      insert into fit (project, well_id, upload, first_reading, last_reading, from_s, to_s, slope_m,
-        t0_s, transmissivity_m2_s, storativity, largest_u, fitted_by)
-      select project, well_id, upload, first_reading, last_reading, from_s, to_s, slope_m,
-        t0_s, transmissivity_m2_s, storativity, largest_u, fitted_by
-      from fit, generate_series(2, 9999)
+      with added as (
+        insert into fit (project, well_id, upload, first_reading, last_reading, from_s, to_s,
+          slope_m, t0_s, transmissivity_m2_s, storativity, largest_u, fitted_by)
+        select project, well_id, upload, first_reading, last_reading, from_s, to_s,
+          slope_m, t0_s, transmissivity_m2_s, storativity, largest_u, fitted_by
+        from fit, generate_series(2, 9999) returning id)
+      insert into fit_quality
+      select project, well_id, added.id, log_cycles, scatter, bend, early_gap, warning_count, warnings
+      from fit_quality, added
       """)
 
     expect try_fit(bo, well, 4).status() == 201

@@ -8,7 +8,6 @@ import ./windows { Window }
 
 pub type Warning = short_span | scattered | bent | misses_early | odd_storativity
 pub Warning is Json
-pub Warning is Row
 
 // `scatter`, `bend` and `early_gap` are shares of the line's slope.
 pub data Quality is Json, Row {
@@ -17,7 +16,7 @@ pub data Quality is Json, Row {
   bend: F64,
   early_gap: F64,
   warning_count: Int,
-  warnings: List<Warning>,
+  warnings: json.AsText<List<Warning>>,
 }
 
 // `line` is the one that `windows.fit` gave for this window.
@@ -37,7 +36,14 @@ pub fn assess(measured: Measurements, window: Window, line: Line) -> Quality {
     :odd_storativity => line.storativity < 1e-7 or line.storativity > 0.5
   })
 
-  Quality { log_cycles, scatter, bend, early_gap, warning_count: warnings.size, warnings }
+  Quality {
+    log_cycles,
+    scatter,
+    bend,
+    early_gap,
+    warning_count: warnings.size,
+    warnings: json.AsText(warnings),
+  }
 }
 
 pub fn residual(reading: Reading, line: Line) -> F64 {

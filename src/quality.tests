@@ -21,7 +21,7 @@ test "three readings have the measures that were worked by hand" {
   expect found.log_cycles == 2.0
   expect found.scatter.is_near(F64(2).sqrt() / 7.5, 1e-12)
   expect found.bend.is_near(0.8, 1e-12) and found.early_gap.is_near(1.0 / 7.5, 1e-12)
-  expect found.warnings == [:scattered, :bent, :misses_early] and found.warning_count == 3
+  expect found.warnings.value == [:scattered, :bent, :misses_early] and found.warning_count == 3
 }
 
 // On this line, u is 0.1 at 5.625 s.
@@ -47,7 +47,8 @@ test "each warning begins just past its limit" {
   ]
 
   for (warning, found) in cases {
-    expect found.warnings.size == Int(is_past) and found.warnings.has(warning) == is_past
+    expect found.warnings.value.size == Int(is_past)
+      and found.warnings.value.has(warning) == is_past
   }
 }
 
@@ -56,7 +57,7 @@ test "a storativity may be 1e-7 or 0.5, and is odd beyond them" {
   line = Line { ..unit_line, storativity, transmissivity_m2_s: 400.0 * storativity }
   measured = measured_at([100.0, 1000.0, 10_000.0], [2.0, 3.0, 4.0])
   found = assess(measured, Window { first_reading: 1, last_reading: 3 }, line)
-  expect found.warning_count == Int(is_odd) and found.warnings.has(:odd_storativity) == is_odd
+  expect found.warning_count == Int(is_odd) and found.warnings.value.has(:odd_storativity) == is_odd
 }
 
 test "the early gap is at the upload's first reading whose u is at most 0.1" {
@@ -103,7 +104,7 @@ test "readings that lie on a line over a log cycle get no warning, however they'
 
   slope = each(0.01, 0.5, 40.0)
   found = quality_of(measured_at(elapsed, elapsed.map(t => slope * (t / 10.0).log10())), 1, 7)
-  expect found.warnings.is_empty()
+  expect found.warnings.value.is_empty()
   expect [found.scatter, found.bend, found.early_gap].all(measure => measure.is_near(0.0, 1e-9))
 }
 

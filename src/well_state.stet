@@ -8,6 +8,7 @@ import server/db { Tx }
 import server/db_group
 import ./access { Member }
 import ./jacob { Line }
+import ./quality { Quality }
 import ./readings { Measurements, Metres, PumpingRate, Series }
 import ./windows { Window }
 
@@ -63,6 +64,7 @@ pub data Locked {
   upload: Upload? = none,
   replaced: Upload? = none,
   fit: Fit? = none,
+  quality: Quality? = none,
 }
 
 fn well_table(edit well: Standing, edit tables: db_group.Tables) {
@@ -76,6 +78,11 @@ fn upload_table(edit upload: Upload?, edit tables: db_group.Tables) {
 
 fn fit_table(edit fit: Fit?, edit tables: db_group.Tables) {
   tables.row("fit (project, well_id, id)", edit fit)
+  tables.lock_by(["project", "well_id"])
+}
+
+fn quality_table(edit found: Quality?, edit tables: db_group.Tables) {
+  tables.row("fit_quality (project, well_id, fit_id)", edit found)
   tables.lock_by(["project", "well_id"])
 }
 
@@ -109,6 +116,15 @@ fn keep_rules<E>(
     locked.upload is some(upload)
       and windows.spans(upload.measurements(), fit.window, fit.from_s, fit.to_s)
       and windows.is_largest_u(upload.measurements(), fit.window, fit.line, fit.largest_u)
+  }
+
+  // It's saved with the quality of that window and line. No other quality is added or changed.
+  claim if succeeds and (old locked).fit is none and locked.fit is some(fit) {
+    locked.upload is some(upload)
+      and locked.quality is some(saved)
+      and identical(saved, quality.assess(upload.measurements(), fit.window, fit.line))
+  } else if succeeds {
+    identical(locked.quality, (old locked).quality)
   }
 
   // A new fit is of the current upload.
@@ -201,6 +217,7 @@ pub fn change<E>(
 
       if target.fit_id is some(id) {
         groups.add(owned.key([well_id, "{id}"]), edit locked.fit, fit_table, _ => true)
+        groups.add(owned.key([well_id, "{id}"]), edit locked.quality, quality_table, _ => true)
       }
     },
     locked => keep_rules(edit locked, target, member, edit_rows),
