@@ -253,6 +253,8 @@ Qualities is tables.OfTenant {
   tenant_column = "project"
 }
 
+pub fn qualities(member: Member) -> sql.Rows<Qualities> { Qualities.readable(member.project) }
+
 // The only way to change a well's uploads, fits and adoption. package.stet keeps it for
 // well_state.stet.
 pub fn well_tables(member: Member) -> db_group.OwnedTables {
@@ -318,11 +320,15 @@ pub fn saved_searches(caller: SignedIn<Text>) -> sql.Writable<SavedSearches> {
   SavedSearches.writable(caller.owner())
 }
 
-// This and `fits_of` span every project that the caller belongs to.
+// This and the next two span every project that the caller belongs to.
 pub fn wells_of(caller: SignedIn<Text>) -> sql.Rows<Wells> {
   Wells.readable_in(Memberships.tenants_of(caller.owner()))
 }
 
 pub fn fits_of(caller: SignedIn<Text>) -> sql.Rows<Fits> {
   Fits.readable_in(Memberships.tenants_of(caller.owner()))
+}
+
+pub fn qualities_of(caller: SignedIn<Text>) -> sql.Rows<Qualities> {
+  Qualities.readable_in(Memberships.tenants_of(caller.owner()))
 }

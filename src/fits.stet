@@ -8,10 +8,10 @@ import server/db_group
 import server/http { Created, Reply, Request }
 import server/row_ids { Id }
 import server/verbs { Verbs }
-import ./access { Fits, Member, Uploads, Wells }
+import ./access { Fits, Member, Qualities, Uploads, Wells }
 import ./fields { Paging }
 import ./jacob { Line }
-import ./quality
+import ./quality { Quality }
 import ./readings { Measurements }
 import ./well_state { Locked, Target }
 import ./windows { Refusal, Window }
@@ -34,23 +34,31 @@ pub data FitView is Json, Row {
   well: Text,
   aquifer: Text,
   fit: Flat<well_state.Fit>,
+  quality: Quality,
   fitted_at: Moment,
   is_current: Bool,  // It's false once the well's upload has been corrected.
   is_adopted: Bool,
 }
 
-pub fn views(fits: sql.Rows<Fits>, their_wells: sql.Rows<Wells>) -> sql.Rows<FitView> {
+pub fn views(
+  fits: sql.Rows<Fits>,
+  their_qualities: sql.Rows<Qualities>,
+  their_wells: sql.Rows<Wells>,
+) -> sql.Rows<FitView> {
   """
     select fit.*, well.name as well, well.aquifer,
+      q.log_cycles, q.scatter, q.bend, q.early_gap, q.warning_count, q.warnings,
       fit.upload is not distinct from well.current_upload as is_current,
       fit.id is not distinct from well.adopted_fit_id as is_adopted
     from {fits} fit
+    join {their_qualities} q
+      on q.project = fit.project and q.well_id = fit.well_id and q.fit_id = fit.id
     join {their_wells} well on well.project = fit.project and well.id = fit.well_id
     """
 }
 
 fn views_for(member: Member) -> sql.Rows<FitView> {
-  views(access.fits(member), access.wells(member))
+  views(access.fits(member), access.qualities(member), access.wells(member))
 }
 
 fn list_fits(

@@ -563,7 +563,9 @@ test "a trial shows the readings before its window, even once the upload is corr
     expect_quality(tried, [0.778, 0.004, 0.042, 0.290], ["misses_early"])
 
     saved = try_fit(bo, well, 9, 12)
-    for part in ["line", "largest_u"] { expect saved.json_at(part) == tried.json_at(part) }
+    for part in ["line", "largest_u", "quality"] {
+      expect saved.json_at(part) == tried.json_at(part)
+    }
 
     expect send_readings(bo, well, readings_at(day_times, clean)).status() == 201
     expect bo.get(trial_path(well, 9, 12)).body == tried.body
@@ -617,6 +619,64 @@ test "a trial takes a member, an upload that exists, and just its two parameters
     for path in [well, well.replace(project, add_project(cy))] {
       expect cy.get(trial_path(path, 4, 7)).status() == 404
     }
+  })
+}
+
+// ## Quality
+
+// Saves D's 9 to 12, C's 4 to 12, C's 4 to 6 and E's 4 to 12, and returns the replies.
+fn save_day_fits(team: Team) -> List<Reply> {
+  (c, d) = (add_day_well(team, "C", clean), add_day_well(team, "D", barrier))
+  [(d, 9, 12), (c, 4, 12), (c, 4, 6), (add_day_well(team, "E", river), 4, 12)].map(
+    ((well, first, last)) => try_fit(team.bo, well, first, last)
+  )
+}
+
+test "a fit is saved whatever its warnings, and shows its quality wherever it's shown" {
+  with_team(team => {
+    saved = save_day_fits(team)
+    expect saved.all(reply => reply.status() == 201)
+    expect_quality(saved[1], [2.158, 0.001, 0.004, 0.029], [])
+
+    expect rounds_to(saved[2], "quality.log_cycles", 0.477)
+    expect rounds_to(saved[2], "quality.bend", -0.005)
+    expect saved[2].json_at("quality.warnings") == `["short_span"]`
+
+    expect_quality(
+      saved[3],
+      [2.158, 0.332, -1.648, -2.859],
+      ["scattered", "bent", "misses_early", "odd_storativity"],
+    )
+    expect rounds_to(saved[3], "line.storativity", 3.23e-9, place: 1e-11)
+
+    search = save_search(team.ann, "All", "").int_at("id")
+    expect team.ann.get("{team.project}/fits/{saved[3].int_at("id")}").body == saved[3].body
+    for list in [
+      "{team.project}/wells/{saved[3].int_at("well_id")}/fits",
+      "/fits",
+      "/searches/{search}/fits",
+    ] {
+      expect team.ann.get(list).json_at("items.0") == saved[3].body
+    }
+  })
+}
+
+fn ids_in(page: Reply) -> List<Int> {
+  List.filled_by(Size(page.int_at("items.size")), i => page.int_at("items.{i}.id"))
+}
+
+test "fits are found and sorted by their quality" {
+  with_team(team => {
+    [d, long_c, short_c, e] =
+      save_day_fits(team).map(reply => reply.int_at("id")) else panic("there are four fits")
+    expect ids_in(search_by(team.bo, "warning_count = 0")) == [long_c]
+    expect ids_in(search_by(team.bo, "bend < -0.2")) == [e]
+    expect ids_in(team.bo.get("/fits?sort=-early_gap")) == [d, long_c, short_c, e]
+    expect search_by(team.bo, `warnings = "[]"`).status() == 400
+    expect team.bo.get("/fits?sort=warnings").status() == 400
+
+    saved = save_search(team.bo, "Doubtful", "warning_count > 0", "log_cycles").int_at("id")
+    expect ids_in(team.bo.get("/searches/{saved}/fits")) == [short_c, d, e]
   })
 }
 
@@ -1043,6 +1103,27 @@ fn with_old_fits(more_rows: [Sql], scene: fn(TestClient)) {
   test_db.run(main, before, inserts: old_rows + more_rows, () => scene(sign_up("ann")))
 }
 
+test "an old fit shows what it did, with just the quality that its own upload gives today" {
+  with_old_fits([], ann => {
+    (e, d) = (ann.get("{old_project}/fits/1"), ann.get("{old_project}/fits/2"))
+    expect e.json_at("is_adopted") == "true" and d.json_at("is_current") == "false"
+    expect e.json_at("quality.warnings") == `["bent","misses_early","odd_storativity"]`
+    expect_quality(d, [0.778, 0.004, 0.042, 0.290], ["misses_early"])
+    expect ids_in(search_by(ann, "warning_count > 0")) == [2, 1]
+
+    (well_e, well_d) = ("{old_project}/wells/1", "{old_project}/wells/2")
+    for (old_fit, today) in [
+      (e, ann.get(trial_path(well_e, 9, 12))),
+      (e, try_fit(ann, well_e, 9, 12)),
+      (d, ann.get(trial_path(well_d, 9, 12))),
+    ] {
+      for part in ["line", "largest_u", "quality"] {
+        expect old_fit.json_at(part) == today.json_at(part)
+      }
+    }
+  })
+}
+
 test "every old fit gains a quality at startup, however many there are" {
   copies: Sql = """
     insert into fit (project, well_id, upload, first_reading, last_reading, from_s, to_s, slope_m,
@@ -1193,7 +1274,7 @@ test "a search is sorted and paged" {
   })
 }
 
-// Returns each value that a fit shows, by the name that a search uses.
+// Returns each value that a fit shows, by the name that a search uses. It can't name `warnings`.
 fn values_of(fit: json.Node) -> Map<Text, Text> {
   var values = Map<Text, Text>()
   for json.Member { name, value } in fit.entries() {
@@ -1204,6 +1285,7 @@ fn values_of(fit: json.Node) -> Map<Text, Text> {
     }
   }
 
+  values.retain((name, _) => name != "warnings")
   values
 }
 
@@ -1227,7 +1309,7 @@ fn add_varied_fits(team: Team) -> List<Map<Text, Text>> {
 test "a fit is found by each value that it shows" {
   with_team(team => {
     all = add_varied_fits(team)
-    expect all.size == 5 and all[0].size == 19
+    expect all.size == 5 and all[0].size == 24
     for fit in all {
       for name, value in fit {
         literal = if name == "fitted_at" { value.trim_chars("\"") } else { value[..] }

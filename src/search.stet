@@ -54,37 +54,55 @@ fn query_for(caller: SignedIn<Text>, search: Search) -> db_query.Query {
   }
 
   sort = filters.parse_sort(if search.sort.is_blank() { "-id" } else { search.sort[..] })
-  db_query.build("fits", filter, sort, _ => visible_fits(caller))
+
+  // A page can only show fields that a search could name, and `warnings` is stored as JSON text. So
+  // the search is first checked without it.
+  _ = db_query.build("fits", filter, sort, _ => visible_fits(caller, searchable()))
+  db_query.build("fits", filter, sort, _ => {
+    visible_fits(caller, searchable() + [db_query.column("warnings", :text)])
+  })
 }
 
 // The rows are only those of the caller's projects, so the table needs no rule of its own.
-fn visible_fits(caller: SignedIn<Text>) -> db_query.Table {
+fn visible_fits(
+  caller: SignedIn<Text>,
+  take columns: List<db_query.FieldOf<FitView>>,
+) -> db_query.Table {
   db_query.table(
-    fits.views(access.fits_of(caller), access.wells_of(caller)),
-    fields: [
-      db_query.column("id", :int),
-      db_query.column("project", :text),
-      db_query.column("well_id", :int),
-      db_query.column("well", :text),
-      db_query.column("aquifer", :text),
-      db_query.column("upload", :int),
-      db_query.column("first_reading", :int),
-      db_query.column("last_reading", :int),
-      db_query.column("from_s", :float),
-      db_query.column("to_s", :float),
-      db_query.column("slope_m", :float),
-      db_query.column("t0_s", :float),
-      db_query.column("transmissivity_m2_s", :float),
-      db_query.column("storativity", :float),
-      db_query.column("largest_u", :float),
-      db_query.column<FitView>("fitted_by", :text)
-        .compared_by(db_query.column("fitted_by", :text), as_analyst_name),
-      db_query.column("fitted_at", :time),
-      db_query.column("is_current", :bool),
-      db_query.column("is_adopted", :bool),
-    ],
+    fits.views(access.fits_of(caller), access.qualities_of(caller), access.wells_of(caller)),
+    fields: columns,
     rule: filters.everything(),
   )
+}
+
+fn searchable() -> List<db_query.FieldOf<FitView>> {
+  [
+    db_query.column("id", :int),
+    db_query.column("project", :text),
+    db_query.column("well_id", :int),
+    db_query.column("well", :text),
+    db_query.column("aquifer", :text),
+    db_query.column("upload", :int),
+    db_query.column("first_reading", :int),
+    db_query.column("last_reading", :int),
+    db_query.column("from_s", :float),
+    db_query.column("to_s", :float),
+    db_query.column("slope_m", :float),
+    db_query.column("t0_s", :float),
+    db_query.column("transmissivity_m2_s", :float),
+    db_query.column("storativity", :float),
+    db_query.column("largest_u", :float),
+    db_query.column("log_cycles", :float),
+    db_query.column("scatter", :float),
+    db_query.column("bend", :float),
+    db_query.column("early_gap", :float),
+    db_query.column("warning_count", :int),
+    db_query.column<FitView>("fitted_by", :text)
+      .compared_by(db_query.column("fitted_by", :text), as_analyst_name),
+    db_query.column("fitted_at", :time),
+    db_query.column("is_current", :bool),
+    db_query.column("is_adopted", :bool),
+  ]
 }
 
 // An analyst's name ignores case, and is stored in lower case.
