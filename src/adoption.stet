@@ -3,10 +3,12 @@
 import error
 import json { Json }
 import server/db { Tx }
-import server/http
+import server/http { Reply }
 import server/verbs { Verbs }
-import ./access { Lead }
-import ./well_state { Target }
+import ./access { Lead, Member }
+import ./fields { Remark }
+import ./quality { Warning }
+import ./well_state { Locked, Target }
 import ./wells { Well }
 
 pub fn add_routes(edit router: http.Router<Text>) {
@@ -14,26 +16,65 @@ pub fn add_routes(edit router: http.Router<Text>) {
   router.change("DELETE /projects/:project/wells/:well_id/adoption", withdraw)
 }
 
-data Choice is Json { fit_id: Int }
+data Choice is Json { fit_id: Int, reason: Remark? }
 
-fn adopt(lead: Lead, edit tx: Tx, well_id: Int, choice: Choice) -> Well {
+data ReasonNeeded is Json {
+  error: Literal = "that fit has warnings, so adopting it needs a reason",
+  code: Literal = "reason_needed",
+  warnings: List<Warning>,
+}
+
+type Outcome = adopted(Well) | refused(ReasonNeeded)
+
+Outcome is Reply {
+  fn respond(take self) -> http.Response {
+    match take self {
+      :adopted(well) => http.json(200, json.encode(well))
+      :refused(needed) => http.json(409, json.encode(needed))
+    }
+  }
+}
+
+fn adopt(lead: Lead, edit tx: Tx, well_id: Int, choice: Choice) -> Outcome {
   well_state.change(
     edit tx,
     lead.member,
     Target { well_id, fit_id: choice.fit_id },
-    (locked, target, by) => {
-      by.must_lead()
-      fit = locked.fit else fail error.not_found("the well has no such fit")
-      if locked.well.current_upload != fit.upload {
-        fail error.conflict("that fit's upload has been corrected", code: "outdated_upload")
-      }
+    (locked, target, by) => adopt_target(edit locked, target, by, choice.reason),
+  ) catch ReasonNeeded(needed) {
+    return :refused(needed)
+  }
 
-      locked.well.adopted_fit_id = (target.fit_id else panic("the target names the fit"))
-      locked.well.adopted_by = by.name
-    },
-  )
+  :adopted(wells.find_well(lead.member, edit tx, well_id))
+}
 
-  wells.find_well(lead.member, edit tx, well_id)
+fn adopt_target(edit locked: Locked, target: Target, by: Member, reason: Remark?) {
+  // Each adoption replaces the reason, even of the same fit.
+  claim if succeeds {
+    locked.well.adopted_fit_id == target.fit_id and locked.well.adoption_reason == reason
+  }
+
+  // A reason is asked for just when a fit with a warning could otherwise be adopted, even if it's
+  // the one that's adopted now.
+  claim if by.role is :lead
+      and (old locked).fit is some(fit)
+      and (old locked).well.current_upload == some(fit.upload) {
+    (old locked).quality is some(found)
+      and succeeds == (found.warnings.value.is_empty() or reason is not none)
+  }
+
+  by.must_lead()
+  fit = locked.fit else fail error.not_found("the well has no such fit")
+  if locked.well.current_upload != fit.upload {
+    fail error.conflict("that fit's upload has been corrected", code: "outdated_upload")
+  }
+
+  warnings = (locked.quality else panic("every fit has a quality")).warnings.value
+  if not warnings.is_empty() and reason is none { fail ReasonNeeded { warnings } }
+
+  locked.well.adopted_fit_id = (target.fit_id else panic("the target names the fit"))
+  locked.well.adopted_by = by.name
+  locked.well.adoption_reason = reason
 }
 
 fn withdraw(lead: Lead, edit tx: Tx, well_id: Int) {

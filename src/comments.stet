@@ -7,7 +7,7 @@ import server/row
 import server/row_ids { Id }
 import server/verbs { Verbs }
 import ./access { Comments, Member }
-import ./fields { Paging }
+import ./fields { Paging, Remark }
 import ./fits
 
 pub fn add_routes(edit router: http.Router<Text>) {
@@ -15,10 +15,7 @@ pub fn add_routes(edit router: http.Router<Text>) {
   router.query("GET /projects/:project/fits/:fit_id/comments", list_comments)
 }
 
-type Body = Text
-  where not it.is_blank() and it.char_count() <= 4000, "must have 1 to 4,000 characters"
-
-data NewComment is Json { body: Body }
+data NewComment is Json { body: Remark }
 data Comment is Json, Row { id: Id<Comments>, author: Text, body: Text, written_at: Moment }
 
 fn add_comment(member: Member, edit tx: Tx, fit_id: Int, new: NewComment) -> Created<Comment> {

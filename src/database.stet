@@ -218,5 +218,15 @@ pub Migrations is db.Schema {
     ),
     db_rules.on_update("quality_is_final", "fit_quality", "false").ignorable(),
     db_rules.on_delete("quality_is_kept", "fit_quality", "false").ignorable(),
+    // An older build would leave one adoption's reason on the next.
+    db.step(
+      "add_adoption_reason",
+      """
+        alter table well
+          add column adoption_reason text,
+          add constraint reason_needs_adoption
+            check (adoption_reason is null or adopted_fit_id is not null)
+        """,
+    ).block_rollback(),
   ]
 }

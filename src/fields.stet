@@ -7,6 +7,10 @@ import server/owned
 pub type Name = Text
   where not it.is_blank() and it.char_count() <= 100, "must have 1 to 100 characters"
 
+// A comment, or the reason for an adoption.
+pub type Remark = Text
+  where not it.is_blank() and it.char_count() <= 4000, "must have 1 to 4,000 characters"
+
 // Reads a list's `after` and `limit` from the query string.
 pub type Paging = owned.Wanted<100>
 

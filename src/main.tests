@@ -682,8 +682,10 @@ test "fits are found and sorted by their quality" {
 
 // ## Adoption
 
-fn adopt(lead: TestClient, well: Str, fit_id: Int) -> Reply {
-  lead.put("{well}/adoption", json.object().int("fit_id", fit_id).finish())
+fn adopt(lead: TestClient, well: Str, fit_id: Int, reason: Str? = none) -> Reply {
+  var body = json.object().int("fit_id", fit_id)
+  if reason is some(text) { body = body.text("reason", text) }
+  lead.put("{well}/adoption", body.finish())
 }
 
 test "only a lead adopts a fit, and it replaces the last" {
@@ -821,7 +823,7 @@ test "an adoption that races a correction never survives it" {
   })
 }
 
-test "the database itself refuses an adopted fit from an earlier upload" {
+test "the database itself refuses an adopted fit from an earlier upload, or a reason for nothing" {
   with_team(Team { bo, well, .. } => {
     fit_id = try_fit(bo, well, 4).int_at("id")
     _ = bo.post("{well}/uploads", upload_body(slope: 0.6))
@@ -830,7 +832,91 @@ test "the database itself refuses an adopted fit from an earlier upload" {
         cause: :foreign_key(_),
         ..,
       }
+
+      expect db.execute("update well set adoption_reason = 'None'") fails error.Error {
+        cause: :constraint(_),
+        ..,
+      }
     }
+  })
+}
+
+// ## Reasons
+
+test "a fit with a warning needs a reason, and each adoption replaces the last one's" {
+  with_team(team => {
+    (ann, well) = (team.ann, add_day_well(team, "C", clean))
+    [long, short] = [12, 6].map(last => try_fit(team.bo, well, 4, last).int_at("id"))
+      else panic("there are two fits")
+    first = adopt(ann, well, long)
+    expect first.status() == 200 and first.json_at("adoption_reason") == "null"
+
+    refused = adopt(ann, well, short)
+    expect refused.status() == 409 and refused.text_at("code") == "reason_needed"
+    expect refused.json_at("warnings") == `["short_span"]`
+    expect ann.put("{well}/adoption", "\{\"fit_id\":{short},\"reason\":null}").body == refused.body
+    for bad in ["", " ", "a\0"] { expect adopt(ann, well, short, bad).status() == 400 }
+    expect ann.get(well).body == first.body
+
+    for reason in ["Logger drifted after 30 min", "The pump was refuelled"] {
+      expect adopt(ann, well, short, reason).text_at("adoption_reason") == reason
+      expect adopt(ann, well, short).status() == 409
+      expect team.bo.get("{team.project}/wells").text_at("items.0.adoption_reason") == reason
+    }
+
+    expect adopt(ann, well, long).body == first.body
+    expect adopt(ann, well, long, "It matches the cores").text_at("adoption_reason")
+      == "It matches the cores"
+    expect adopt(ann, well, long).body == first.body
+
+    _ = adopt(ann, well, short, "Logger drifted after 30 min")
+    expect ann.delete("{well}/adoption").status() == 204
+    expect ann.get(well).json_at("adoption_reason") == "null"
+  })
+}
+
+test "a reason outlasts a repeated upload but not a correction, and other refusals come first" {
+  with_team(team => {
+    (ann, bo, well) = (team.ann, team.bo, add_day_well(team, "D", barrier))
+    _ = adopt(ann, team.well, try_fit(bo, team.well, 4).int_at("id"))
+    (fit_id, reason) = (try_fit(bo, well, 9, 12).int_at("id"), "Only the late data are trusted")
+    expect adopt(bo, well, fit_id).status() == 403
+      and adopt(bo, well, fit_id, reason).status() == 403
+    expect adopt(ann, team.well, fit_id).status() == 404
+    expect adopt(ann, well, fit_id, reason).status() == 200
+    expect ids_in(search_by(bo, "is_adopted and warning_count > 0")) == [fit_id]
+
+    tried = bo.get(trial_path(well, 9, 12))
+    expect send_readings(bo, well, readings_at(day_times, barrier)).text_at("adoption_reason")
+      == reason
+    expect ann.patch(well, `{"aquifer":"Chalk"}`).text_at("adoption_reason") == reason
+
+    corrected = send_readings(bo, well, readings_at(day_times, [0.333] + barrier[1..]))
+    expect corrected.json_at("adopted_fit_id") == "null"
+    expect corrected.json_at("adoption_reason") == "null"
+    expect adopt(ann, well, fit_id).text_at("code") == "outdated_upload"
+    expect bo.get(trial_path(well, 9, 12)).body == tried.body
+  })
+}
+
+test "when leads adopt at once, the well shows one lead's fit with that lead's reason" {
+  with_team(team => {
+    well = add_day_well(team, "C", clean)
+    leads = [team.ann, add_colleague(team.ann, team.project, "cy", "lead"), team.ann]
+    ids = [(4, 6), (4, 12), (5, 7)].map(
+      ((first, last)) => try_fit(team.bo, well, first, last).int_at("id")
+    )
+    reasons: [Str?; 3] = ["Early data", none, "Middle data"]
+    turn = each(0..3)
+    replies = tasks.map_index(3, n => {
+      i = (n + turn) % 3
+      reply = adopt(leads[i], well, ids[i], reasons[i])
+      expect reply.int_at("adopted_fit_id") == ids[i]
+      expect reply.json_at("adoption_reason") == json.encode(reasons[i])
+      reply.body
+    })
+
+    expect replies.has(team.bo.get(well).body)
   })
 }
 
@@ -1121,6 +1207,20 @@ test "an old fit shows what it did, with just the quality that its own upload gi
         expect old_fit.json_at(part) == today.json_at(part)
       }
     }
+  })
+}
+
+test "an old adoption stands with no reason, but isn't made again without one" {
+  with_old_fits([], ann => {
+    well = "{old_project}/wells/1"
+    before = ann.get(well)
+    expect before.int_at("adopted_fit_id") == 1 and before.json_at("adoption_reason") == "null"
+
+    refused = adopt(ann, well, 1)
+    expect refused.status() == 409 and refused.text_at("code") == "reason_needed"
+    expect send_readings(ann, well, readings_at(day_times, river)).body == before.body
+    expect ann.patch(well, `{"aquifer":"Gravel"}`).body == before.body.replace("Sand", "Gravel")
+    expect adopt(ann, well, 1, "Nothing better").text_at("adoption_reason") == "Nothing better"
   })
 }
 
@@ -1556,13 +1656,16 @@ test "an analyst's name means the same person everywhere, however it's capitaliz
 // ## Limits on a field
 
 test "a text may be as long as its limit, and no longer" {
-  with_team(Team { bo, project, well, .. } => {
-    fit = "{project}/fits/{try_fit(bo, well, 4).int_at("id")}"
+  with_team(Team { ann, bo, project, well } => {
+    fit_id = try_fit(bo, well, 4).int_at("id")
+    fit = "{project}/fits/{fit_id}"
     for (extra, status) in [(1, 400), (0, 201)] {
       name = "é".repeat(100 + extra)
       well_body = json.object().text("name", name).text("aquifer", "Sand").finish()
       expect bo.post("{project}/wells", well_body).status() == status
       expect comment(bo, fit, "é".repeat(4000 + extra)).status() == status
+      expect adopt(ann, well, fit_id, "é".repeat(4000 + extra)).status()
+        == if extra == 0 { 200 } else { 400 }
       expect save_search(bo, "Long", "is_adopted".pad_end(2000 + extra)).status() == status
       expect anonymous().post("/accounts", login("a".repeat(64 + extra))).status() == status
       expect anonymous().post("/accounts", login("cy", "kq7#vz2m"[extra..])).status() == status
@@ -1770,21 +1873,25 @@ test "all of a team's work is as they left it, the day after a power failure" {
 type Person = ann | bo
 type Bore = p30 | p90
 type Seat = analyst | lead | outsider
+type Reason = drift | boundary
 
 type Step =
   | upload(Person, Bore)
   | repeat_upload(Person, Bore)
-  | fit(Person, Bore, is_early: Bool, is_outdated: Bool)
-  | adopt(Person, Bore, age: u8)
+  | fit(Person, Bore, is_early: Bool, is_outdated: Bool, is_short: Bool)
+  | adopt(Person, Bore, age: u8, reason: Reason?)
   | withdraw(Person, Bore)
   | seat_bo(Seat)
   | restart
 
 type Steps = List<Step> where it.size <= 24
 
-data ModelWell { path: Text, uploads: Int = 1, adopted: (Int, Person)? = none }
-data ModelFit { id: Int, bore: Bore, upload: Int, by: Person }
+data ModelWell { path: Text, uploads: Int = 0, adopted: (Int, Person, Reason?)? = none }
+data ModelFit { id: Int, bore: Bore, upload: Int, by: Person, is_short: Bool }
 data Model { wells: [ModelWell; 2], fits: List<ModelFit> = [], bo: Seat = :analyst }
+
+// Readings 4 to 6 span under half a log cycle, so their fit has a warning.
+const model_times: List<F64> = [60.0, 120.0, 300.0, 600.0, 1200.0, 1800.0, 7200.0]
 
 // Each upload has a slope of its own, so a fit's line shows which one it came from.
 fn slope_for(bore: Bore, upload: Int) -> F64 { 0.5 * F64(upload) + 0.1 * F64(Int(bore)) }
@@ -1805,7 +1912,7 @@ fn Model.take_step(edit self, team: Team, step: Step) {
     :upload(who, bore) => {
       expected = @refusal(who) else 201
       edit well = @wells[Int(bore)]
-      body = upload_body(slope: slope_for(bore, well.uploads + 1))
+      body = upload_body(model_times, slope_for(bore, well.uploads + 1))
       expect team.client(who).post("{well.path}/uploads", body).status() == expected
       if expected == 201 {
         well.uploads += 1
@@ -1814,27 +1921,37 @@ fn Model.take_step(edit self, team: Team, step: Step) {
     }
     :repeat_upload(who, bore) => {
       well = @wells[Int(bore)]
-      body = upload_body(times.reversed(), slope_for(bore, well.uploads))
+      body = upload_body(model_times.reversed(), slope_for(bore, well.uploads))
       expect team.client(who).post("{well.path}/uploads", body).status() == (@refusal(who) else 200)
     }
-    :fit(who, bore, is_early, is_outdated) => {
+    :fit(who, bore, is_early, is_outdated, is_short) => {
       well = @wells[Int(bore)]
       upload = if is_outdated { 1 } else { well.uploads }
       verdict = if upload < well.uploads { 409 } else if is_early { 422 } else { 201 }
       expected = @refusal(who) else verdict
-      reply = try_fit(team.client(who), well.path, if is_early { 3 } else { 4 }, upload: upload)
+      (first, last) = (if is_early { 3 } else { 4 }, if is_short { 6 } else { 7 })
+      tried = team.client(who).get(trial_path(well.path, first, last, upload))
+      expect tried.status() == (@refusal(who) else if is_early { 422 } else { 200 })
+      reply = try_fit(team.client(who), well.path, first, last, upload)
       expect reply.status() == expected
       if expected == 201 {
-        @fits.insert(0, ModelFit { id: reply.int_at("id"), bore, upload, by: who })
+        expect reply.json_at("quality") == tried.json_at("quality")
+        @fits.insert(0, ModelFit { id: reply.int_at("id"), bore, upload, by: who, is_short })
       }
     }
-    :adopt(who, bore, age) => {
+    :adopt(who, bore, age, reason) => {
       fit = @fits[Int(age) % @fits.size]
       uploads = @wells[Int(bore)].uploads
-      verdict = if fit.bore != bore { 404 } else if fit.upload < uploads { 409 } else { 200 }
+      is_refused = fit.upload < uploads or (fit.is_short and reason is none)
+      verdict = if fit.bore != bore { 404 } else if is_refused { 409 } else { 200 }
       expected = @refusal(who, needs_lead: true) else verdict
-      expect adopt(team.client(who), @wells[Int(bore)].path, fit.id).status() == expected
-      if expected == 200 { @wells[Int(bore)].adopted = (fit.id, who) }
+      reply = adopt(team.client(who), @wells[Int(bore)].path, fit.id, reason?.name)
+      expect reply.status() == expected
+      if expected == 200 { @wells[Int(bore)].adopted = (fit.id, who, reason) }
+      if expected == 409 {
+        expect reply.text_at("code")
+          == if fit.upload < uploads { "outdated_upload" } else { "reason_needed" }
+      }
     }
     :withdraw(who, bore) => {
       expected = @refusal(who, needs_lead: true) else 204
@@ -1861,8 +1978,10 @@ fn Model.compare(self, team: Team) {
   for well in @wells {
     shown = team.ann.get(well.path)
     expect shown.int_at("current_upload") == well.uploads
-    expect shown.json_at("adopted_fit_id") == json.encode(well.adopted.map(((id, _)) => id))
-    expect shown.json_at("adopted_by") == json.encode(well.adopted.map(((_, by)) => by.name))
+    expect shown.json_at("adopted_fit_id") == json.encode(well.adopted.map(((id, _, _)) => id))
+    expect shown.json_at("adopted_by") == json.encode(well.adopted.map(((_, by, _)) => by.name))
+    reason = if well.adopted is some((_, _, given)) { given } else { none }
+    expect shown.json_at("adoption_reason") == json.encode(reason?.name)
   }
 
   listed = team.ann.get("/fits")
@@ -1870,10 +1989,11 @@ fn Model.compare(self, team: Team) {
   expect team.bo.get("/fits").int_at("items.size") == if @bo is :outsider { 0 } else { @fits.size }
   for i, fit in @fits {
     well = @wells[Int(fit.bore)]
-    is_adopted = well.adopted is some((id, _)) and id == fit.id
+    is_adopted = well.adopted is some((id, _, _)) and id == fit.id
     expect listed.int_at("items.{i}.id") == fit.id
     expect listed.text_at("items.{i}.fitted_by") == fit.by.name
     expect is_close(listed, "items.{i}.line.slope_m", slope_for(fit.bore, fit.upload))
+    expect listed.int_at("items.{i}.quality.warning_count") == Int(fit.is_short)
     expect listed.json_at("items.{i}.is_current") == "{fit.upload == well.uploads}"
     expect listed.json_at("items.{i}.is_adopted") == "{is_adopted}"
   }
@@ -1882,14 +2002,17 @@ fn Model.compare(self, team: Team) {
 test "uploads, fits and adoptions agree with a plain model" (steps: Steps) {
   set_time_limit(120s)
   with_team(team => {
-    p90 = add_well(team.ann, team.project, "P90")
-    _ = team.ann.post("{p90}/uploads", upload_body(slope: slope_for(:p90, 1)))
-    var model = Model { wells: [ModelWell { path: team.well }, ModelWell { path: p90 }] }
+    paths = Bore.all.map(bore => add_well(team.ann, team.project, bore.name))
+    var model = Model { wells: [ModelWell { path: paths[0] }, ModelWell { path: paths[1] }] }
 
-    // Each well starts with an adopted fit, so that even a short run has one to lose.
+    // Each well starts with an adopted fit and a reason, so that even a short run has them to lose.
     for bore in Bore.all {
-      model.take_step(team, :fit(:bo, bore, is_early: false, is_outdated: false))
-      model.take_step(team, :adopt(:ann, bore, age: 0))
+      model.take_step(team, :upload(:ann, bore))
+      model.take_step(
+        team,
+        :fit(:bo, bore, is_early: false, is_outdated: false, is_short: bore is :p90),
+      )
+      model.take_step(team, :adopt(:ann, bore, age: 0, reason: :drift))
     }
 
     for step in steps {
@@ -1917,7 +2040,7 @@ fn set_up_team(name: Str) -> Customer {
   _ = analyst.post("{well}/uploads", upload_body())
   _ = analyst.get(trial_path(well, 4, 7))
   fit_id = try_fit(analyst, well, 4).int_at("id")
-  _ = adopt(lead, well, fit_id)
+  _ = adopt(lead, well, fit_id, "{name} reason")
   _ = comment(analyst, "{project}/fits/{fit_id}", "{name} comment")
   _ = save_search(lead, "{name} search", "is_adopted")
 
@@ -1991,7 +2114,7 @@ test "an outsider can't tell what a team has done" {
       fit_id = try_fit(ann, well, 4).int_at("id")
       _ = comment(ann, "{project}/fits/{fit_id}", "There's a boundary.")
       _ = save_search(ann, "Chalk", "is_adopted")
-      adopt(ann, well, fit_id)
+      adopt(ann, well, fit_id, "It's the best we have.")
     })
 
     even_out_ids()

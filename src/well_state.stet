@@ -17,11 +17,13 @@ pub data Standing is Row {
   current_upload: Int? = none,
   adopted_fit_id: Int? = none,
   adopted_by: Text? = none,
+  adoption_reason: Text? = none,
 }
 
 pub fn Standing.withdraw_adoption(edit self) {
   @adopted_fit_id = none
   @adopted_by = none
+  @adoption_reason = none
 }
 
 pub data Upload is Row {
@@ -177,6 +179,18 @@ fn keep_rules<E>(
     } else {
       locked.well.adopted_by is none
         and (member.role is :lead or ((old locked).upload is none and locked.upload is not none))
+    }
+  }
+
+  // A fit with a warning is adopted only with a reason, and no reason outlasts its adoption. Only
+  // a change is held to this, since an adoption from before there were warnings stands.
+  claim if succeeds and locked.well != (old locked).well {
+    if locked.well.adopted_fit_id is some(id) {
+      target.fit_id == some(id)
+        and locked.quality is some(found)
+        and (found.warnings.value.is_empty() or locked.well.adoption_reason is not none)
+    } else {
+      locked.well.adoption_reason is none
     }
   }
 

@@ -25,6 +25,7 @@ pub data Well is Row {
   current_upload: Int?,
   adopted_fit_id: Int?,
   adopted_by: Text?,
+  adoption_reason: Text?,
 }
 
 pub Well is Json { writes_null = true }
