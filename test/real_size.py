@@ -1,6 +1,7 @@
 #!/usr/bin/env python3
-"""Runs two copies of the built program on one database: the largest uploads, checked against
-Python's own regression, and then a team that corrects, fits and adopts on one well at once."""
+"""Runs two copies of the built program on one database: the largest uploads and some misleading
+ones, checked against Python's own regression, and then a team that corrects, fits and adopts on one
+well at once."""
 import json
 import math
 import os
@@ -70,6 +71,65 @@ def reference(readings):
     return transmissivity, storativity, us
 
 
+def reference_quality(readings, first, last):
+    """Returns each reading's residual and u, and the window's measures and warnings."""
+
+    def line(points):
+        return statistics.linear_regression(
+            [math.log10(r["elapsed_s"]) for r in points], [r["drawdown_m"] for r in points]
+        )
+
+    points = readings[first - 1 : last]
+    slope, intercept = line(points)
+    transmissivity, storativity, _ = reference(points)
+    residuals = [r["drawdown_m"] - intercept - slope * math.log10(r["elapsed_s"]) for r in readings]
+    us = [DISTANCE**2 * storativity / (4 * transmissivity * r["elapsed_s"]) for r in readings]
+    from_s, to_s = points[0]["elapsed_s"], points[-1]["elapsed_s"]
+    shared = next(i for i, r in enumerate(points) if r["elapsed_s"] ** 2 >= from_s * to_s)
+    shared = min(shared, len(points) - 2)
+
+    log_cycles = math.log10(to_s / from_s)
+    scatter = math.sqrt(statistics.fmean(r**2 for r in residuals[first - 1 : last])) / slope
+    bend = (line(points[shared:])[0] - line(points[: shared + 1])[0]) / slope
+    early_gap = next(residual for residual, u in zip(residuals, us) if u <= 0.1) / slope
+    applies = {
+        "short_span": log_cycles < 0.5,
+        "scattered": scatter > 0.1,
+        "bent": not -0.2 <= bend <= 0.2,
+        "misses_early": not -0.1 <= early_gap <= 0.1,
+        "odd_storativity": not 1e-7 <= storativity <= 0.5,
+    }
+    warnings = [name for name, does in applies.items() if does]
+    measures = {"log_cycles": log_cycles, "scatter": scatter, "bend": bend, "early_gap": early_gap}
+    return residuals, us, measures, warnings
+
+
+def try_and_save(token, well, upload, readings, first, last):
+    """Checks a trial against the reference, and against saving. Returns the fit, if it's saved."""
+    path = f"{well}/uploads/{upload}/trial?first_reading={first}&last_reading={last}"
+    status, trial = call(token, "GET", path)
+    if status == 422:
+        assert trial == expect(422, token, "POST", f"{well}/fits", window(upload, first, last))
+        return None
+
+    assert status == 200, (status, trial)
+    fit = expect(201, token, "POST", f"{well}/fits", window(upload, first, last))
+    assert all(fit[part] == trial[part] for part in ["line", "largest_u", "quality"])
+
+    residuals, us, measures, warnings = reference_quality(readings, first, last)
+    quality = trial["quality"]
+    assert (quality["warnings"], quality["warning_count"]) == (warnings, len(warnings)), quality
+    for name, measure in measures.items():
+        assert math.isclose(quality[name], measure, abs_tol=1e-9), (name, quality, measure)
+
+    assert len(trial["readings"]) == len(readings)
+    for i, shown in enumerate(trial["readings"]):
+        assert math.isclose(shown.pop("residual_m"), residuals[i], abs_tol=1e-9)
+        assert math.isclose(shown.pop("u"), us[i], rel_tol=1e-9)
+        assert shown == {"number": i + 1, **readings[i]}
+    return fit
+
+
 def window(upload, first, last):
     return {"upload": upload, "first_reading": first, "last_reading": last}
 
@@ -90,7 +150,8 @@ def largest_upload(token, well):
     earliest = next(n for n in range(late, count) if reference(in_order[n - 1 :])[2][0] <= 0.01)
     assert rejected["earliest_kept"]["number"] == earliest, (rejected, earliest)
 
-    fit = expect(201, token, "POST", f"{well}/fits", window(1, 601, count))
+    assert try_and_save(token, well, 1, in_order, 1, count) is None
+    fit = try_and_save(token, well, 1, in_order, 601, count)
     transmissivity, storativity, us = reference(in_order[600:])
     assert math.isclose(fit["line"]["transmissivity_m2_s"], transmissivity, rel_tol=1e-9)
     assert math.isclose(fit["line"]["storativity"], storativity, rel_tol=1e-9)
@@ -134,6 +195,25 @@ def hardest_rejections(token, well):
     assert named_for(upload, 3) is not None
 
 
+def boundaries(token, well):
+    """Noisy curves that a barrier steepens or a river flattens, which between them get every warning."""
+    rng, seen = random.Random(2), set()
+    for number in range(1, 41):
+        times = sorted(10 ** rng.uniform(1, 5.5) for _ in range(16))
+        boundary, noise_m = rng.uniform(-0.9, 1), rng.choice([0.001, 0.03])
+        readings = []
+        for t in times:
+            cycles = math.log10(1 + t / 5) + boundary * math.log10(1 + t / 5000)
+            readings.append({"elapsed_s": t, "drawdown_m": 0.5 * cycles + rng.gauss(0, noise_m)})
+
+        upload = {"pumping_rate_m3_s": RATE, "distance_m": DISTANCE, "readings": readings}
+        expect(201, token, "POST", f"{well}/uploads", upload)
+        for first in range(4, 15):
+            if fit := try_and_save(token, well, number, readings, first, rng.randint(first + 2, 16)):
+                seen.update(fit["quality"]["warnings"] or ["none"])
+    assert len(seen) == 6, seen
+
+
 def busy_well(token, well):
     workers, rounds = 6, 10
 
@@ -162,7 +242,7 @@ def main():
     token = expect(201, None, "POST", "/accounts", login)["token"]
     project = expect(201, token, "POST", "/projects", {"name": "Dalem"})["id"]
     wells = f"/projects/{project}/wells"
-    for scene in [largest_upload, hardest_rejections, busy_well]:
+    for scene in [largest_upload, hardest_rejections, boundaries, busy_well]:
         well = expect(201, token, "POST", wells, {"name": scene.__name__, "aquifer": "Sand"})
         scene(token, f"{wells}/{well['id']}")
 
