@@ -112,6 +112,16 @@ fn add_fit(member: Member, edit tx: Tx, well_id: Int, new: NewFit) -> Verdict {
 }
 
 fn save_window(edit locked: Locked, target: Target, window: Window, analyst: Str) {
+  require target.upload is not none
+
+  claim never panics
+
+  // A window of the current upload is saved just if it passes the check on u, whatever its quality.
+  claim if (old locked).upload is some(current)
+      and target.upload == (old locked).well.current_upload {
+    (succeeds and locked.fit is not none) == windows.is_accepted(current.measurements(), window)
+  }
+
   number = target.upload else panic("a new fit's target names its upload")
   upload = locked.upload else fail error.not_found("the well has no such upload")
   if locked.well.current_upload != number {

@@ -21,6 +21,15 @@ pub data Quality is Json, Row {
 
 // `line` is the one that `windows.fit` gave for this window.
 pub fn assess(measured: Measurements, window: Window, line: Line) -> Quality {
+  // The limits are repeated on purpose, so that a slip below fails the proof.
+  claim result.warnings.value.has(:short_span) == (result.log_cycles < 0.5)
+  claim result.warnings.value.has(:scattered) == (result.scatter > 0.1)
+  claim result.warnings.value.has(:bent) == (result.bend < -0.2 or result.bend > 0.2)
+  claim result.warnings.value.has(:misses_early)
+    == (result.early_gap < -0.1 or result.early_gap > 0.1)
+  claim result.warnings.value.has(:odd_storativity) == not (1e-7 <= line.storativity <= 0.5)
+  claim result.warning_count == result.warnings.value.size
+
   points = windows.points_in(measured, window)
   log_cycles = (points[points.size - 1].elapsed_s / points[0].elapsed_s).log10()
   mean_square = points.map(point => residual(point, line).powi(2)).sum() / F64(points.size)

@@ -153,7 +153,7 @@ pub spec fn is_sound(measured: Measurements, window: Window, line: Line) -> Bool
 }
 
 // `fit` refuses no such window.
-spec fn is_accepted(measured: Measurements, window: Window) -> Bool {
+pub spec fn is_accepted(measured: Measurements, window: Window) -> Bool {
   line_of(measured, window) is some(line) and is_all_late(measured, window, line)
 }
 
