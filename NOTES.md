@@ -27,6 +27,7 @@ None.
 - A half of a window is too close in time to give a slope if all of its times have the same logarithm, as a 64-bit float.
 - A trial saves nothing, and any member may run one on any upload, even if the well has no room for fits.
 - Each adoption replaces the reason, even of the same fit, and whatever withdraws the adoption clears it. A fit with no warning may have a reason too, and a null reason counts as none. `reason_needed` comes after every other refusal.
+- A repeat under an `idempotency-key` gets the first reply, so it shows the adoption and the reason of that time.
 - A trial, and each list of fits, refuses an unknown parameter with a 400 that names it. Other lists ignore one.
 - Fits are listed newest first, as are searches that have no sort. Comments are listed oldest first.
 - Ids may have gaps. Those of wells, fits, comments and saved searches are counted across all projects.
