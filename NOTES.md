@@ -1,7 +1,9 @@
 # Notes
 
 ## Open questions
-None.
+Restoring a previous adoption clashes with two of the rules below. I kept the rules, so each of these is refused and changes nothing.
+- **Should an adoption come back once its upload has been corrected?** That would break rule 4, so it gets 409 `outdated_upload`. The lead can adopt a fit of the current upload.
+- **Should an adoption from before there were warnings come back, if its fit has a warning?** The ticket says that one which stands today can. But it has no reason, and restoring makes it a new adoption in the caller's name, which would break rule 9. So it gets 409 `reason_needed`, and the lead can adopt that fit with a reason.
 
 ## Rules that must always hold
 1. A saved fit holds no point whose u exceeds 0.01 under that fit's own transmissivity and storativity.
@@ -15,6 +17,8 @@ None.
 9. A fit with a warning is adopted only with a lead's reason, and a well only ever shows the reason for its present adoption. An adoption from before there were warnings stands, with no reason.
 10. The same readings and window always get the same line and quality, whether they're tried, saved now, or were saved before fits had a quality.
 11. A warning never rejects a window.
+12. Only a lead brings an adoption back, and it comes back with just the fit and the reason that it had.
+13. A request that's refused changes neither the present adoption nor the previous one.
 
 ## Other rules
 - An upload whose rate, distance and readings, in any order, equal the current one's as numbers changes nothing, even at 100 uploads. Any other is a correction, including a copy of an older upload. It replaces all of the readings, and any member may send one.
@@ -27,6 +31,9 @@ None.
 - A half of a window is too close in time to give a slope if all of its times have the same logarithm, as a 64-bit float.
 - A trial saves nothing, and any member may run one on any upload, even if the well has no room for fits.
 - Each adoption replaces the reason, even of the same fit, and whatever withdraws the adoption clears it. A fit with no warning may have a reason too, and a null reason counts as none. `reason_needed` comes after every other refusal.
+- A well keeps one previous adoption: the last that was replaced or withdrawn, whether by a lead or by a correction. No reply shows it until it's restored. What ended before there was restoring isn't kept.
+- Adopting the adopted fit with another reason replaces the adoption, as does adding or dropping its reason. With the same reason, or again with none, it leaves the previous one alone, whoever does it. So does a withdrawal or a correction when nothing is adopted.
+- Restoring swaps the present adoption and the previous one, even if they have the same fit and reason. If nothing was adopted, no previous one is left.
 - A repeat under an `idempotency-key` gets the first reply, so it shows the adoption and the reason of that time.
 - A trial, and each list of fits, refuses an unknown parameter with a 400 that names it. Other lists ignore one.
 - Fits are listed newest first, as are searches that have no sort. Comments are listed oldest first.
