@@ -72,9 +72,7 @@ fn adopt_target(edit locked: Locked, target: Target, by: Member, reason: Remark?
   warnings = (locked.quality else panic("every fit has a quality")).warnings.value
   if not warnings.is_empty() and reason is none { fail ReasonNeeded { warnings } }
 
-  locked.well.adopted_fit_id = (target.fit_id else panic("the target names the fit"))
-  locked.well.adopted_by = by.name
-  locked.well.adoption_reason = reason
+  locked.well.adopt(target.fit_id else panic("the target names the fit"), by.name, reason)
 }
 
 fn withdraw(lead: Lead, edit tx: Tx, well_id: Int) {

@@ -228,5 +228,17 @@ pub Migrations is db.Schema {
             check (adoption_reason is null or adopted_fit_id is not null)
         """,
     ).block_rollback(),
+    // An older build would end an adoption without keeping it, so the wrong one would come back.
+    db.step(
+      "add_previous_adoption",
+      """
+        alter table well
+          add column previous_fit_id bigint,
+          add column previous_reason text,
+          add foreign key (project, previous_fit_id) references fit (project, id),
+          add constraint previous_reason_needs_fit
+            check (previous_reason is null or previous_fit_id is not null)
+        """,
+    ).block_rollback(),
   ]
 }

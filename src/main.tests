@@ -920,6 +920,84 @@ test "when leads adopt at once, the well shows one lead's fit with that lead's r
   })
 }
 
+// ## The previous adoption
+
+// Ann and Cat lead a project, and Bo has saved three fits of its well. Only Z has a warning.
+data Choices {
+  ann: TestClient,
+  cat: TestClient,
+  bo: TestClient,
+  well: Text,
+  x: Int,
+  y: Int,
+  z: Int,
+}
+
+fn with_choices(scene: fn(Choices)) {
+  with_team(team => {
+    (ann, bo, well) = (team.ann, team.bo, add_day_well(team, "C", clean))
+    cat = add_colleague(ann, team.project, "cat", "lead")
+    [x, y, z] = [(4, 12), (6, 12), (4, 6)].map(
+      ((first, last)) => try_fit(bo, well, first, last).int_at("id")
+    ) else panic("there are three fits")
+
+    scene(Choices { ann, cat, bo, well, x, y, z })
+  })
+}
+
+// No reply shows these. Each is a fit's id, and then its reason if it has one.
+fn previous_adoptions() -> List<Text> {
+  test_db.rows("""
+    select concat_ws(' ', previous_fit_id, previous_reason) from well
+    where previous_fit_id is not null order by id
+    """)
+    .map(row => row[0] else panic("concat_ws is never null"))
+}
+
+test "a well keeps the last adoption that was replaced or withdrawn, and doesn't show it" {
+  with_choices(Choices { ann, cat, bo, well, x, y, .. } => {
+    first = adopt(ann, well, x)
+    _ = adopt(cat, well, x)
+    expect previous_adoptions().is_empty()
+
+    _ = adopt(ann, well, x, "Longest window")
+    _ = adopt(cat, well, x, "Longest window")
+    expect previous_adoptions() == ["{x}"]
+    expect adopt(ann, well, x).body == first.body
+    expect previous_adoptions() == ["{x} Longest window"]
+
+    for _ in 0..2 {
+      _ = ann.delete("{well}/adoption")
+      expect previous_adoptions() == ["{x}"]
+    }
+
+    _ = adopt(ann, well, y, "Late data")
+    expect send_readings(bo, well, readings_at(day_times, clean)).status() == 200
+    expect previous_adoptions() == ["{x}"]
+    for drawdowns in [barrier, river] {
+      corrected = send_readings(bo, well, readings_at(day_times, drawdowns))
+      expect corrected.status() == 201 and not corrected.contains("Late data")
+      expect previous_adoptions() == ["{y} Late data"]
+    }
+  })
+}
+
+test "the database itself refuses a previous adoption with no fit" {
+  with_team(_ => {
+    with db.Pool = db.new_pool(), db.Db = test_db.of_scene() {
+      expect db.execute("update well set previous_fit_id = 1") fails error.Error {
+        cause: :foreign_key(_),
+        ..,
+      }
+
+      expect db.execute("update well set previous_reason = 'None'") fails error.Error {
+        cause: :constraint(_),
+        ..,
+      }
+    }
+  })
+}
+
 // ## Invitations
 
 test "someone who's invited is an outsider until they accept" {

@@ -12,15 +12,31 @@ import ./quality { Quality }
 import ./readings { Measurements, Metres, PumpingRate, Series }
 import ./windows { Window }
 
-// Uploads are numbered from 1 for each well.
+// Uploads are numbered from 1 for each well. The previous adoption is the one that was most
+// recently replaced or withdrawn, so its fit may be of an earlier upload.
 pub data Standing is Row {
   current_upload: Int? = none,
   adopted_fit_id: Int? = none,
   adopted_by: Text? = none,
   adoption_reason: Text? = none,
+  previous_fit_id: Int? = none,
+  previous_reason: Text? = none,
+}
+
+pub fn Standing.adopt(edit self, fit_id: Int, lead: Str, reason: Text?) {
+  if @adopted_fit_id != fit_id or @adoption_reason != reason { @withdraw_adoption() }
+
+  @adopted_fit_id = fit_id
+  @adopted_by = lead
+  @adoption_reason = reason
 }
 
 pub fn Standing.withdraw_adoption(edit self) {
+  if @adopted_fit_id is not none {
+    @previous_fit_id = @adopted_fit_id
+    @previous_reason = @adoption_reason
+  }
+
   @adopted_fit_id = none
   @adopted_by = none
   @adoption_reason = none
