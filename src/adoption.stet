@@ -1,7 +1,9 @@
-// A lead adopts one fit for each well. Adopting another replaces it. Taking a `Lead` refuses an
-// analyst before the body is read. Each change tests the role again, for well_state's proof.
+// A lead adopts one fit for each well. Adopting another replaces it, and restoring brings back the
+// last one that was replaced or withdrawn. Taking a `Lead` refuses an analyst before the body is
+// read. Each change tests the role again, for well_state's proof.
 import error
 import json { Json }
+import sql { Row }
 import server/db { Tx }
 import server/http { Reply }
 import server/verbs { Verbs }
@@ -14,6 +16,7 @@ import ./wells { Well }
 pub fn add_routes(edit router: http.Router<Text>) {
   router.change("PUT /projects/:project/wells/:well_id/adoption", adopt)
   router.change("DELETE /projects/:project/wells/:well_id/adoption", withdraw)
+  router.change("POST /projects/:project/wells/:well_id/adoption/restore", restore)
 }
 
 data Choice is Json { fit_id: Int, reason: Remark? }
@@ -48,7 +51,7 @@ fn adopt(lead: Lead, edit tx: Tx, well_id: Int, choice: Choice) -> Outcome {
   :adopted(wells.find_well(lead.member, edit tx, well_id))
 }
 
-fn adopt_target(edit locked: Locked, target: Target, by: Member, reason: Remark?) {
+fn adopt_target(edit locked: Locked, target: Target, by: Member, reason: Text?) {
   // Each adoption replaces the reason, even of the same fit.
   claim if succeeds {
     locked.well.adopted_fit_id == target.fit_id and locked.well.adoption_reason == reason
@@ -80,4 +83,31 @@ fn withdraw(lead: Lead, edit tx: Tx, well_id: Int) {
     by.must_lead()
     locked.well.withdraw_adoption()
   })
+}
+
+data Previous is Row { id: Int, previous_fit_id: Int? }
+
+fn restore(lead: Lead, edit tx: Tx, well_id: Int) -> Outcome {
+  // The transaction is serializable, so it runs again if another changes the previous adoption.
+  fit_id = error.found(tx.find<Previous>(access.wells(lead.member), well_id)).previous_fit_id
+    else fail error.conflict("the well has no previous adoption", code: "no_previous_adoption")
+
+  well_state.change(edit tx, lead.member, Target { well_id, fit_id }, (locked, target, by) => {
+    restore_target(edit locked, target, by)
+  }) catch ReasonNeeded(needed) {
+    return :refused(needed)
+  }
+
+  :adopted(wells.find_well(lead.member, edit tx, well_id))
+}
+
+// This is an adoption like any other, so it's refused if the fit's upload has been corrected, or if
+// the fit was adopted with no reason before it had a warning.
+fn restore_target(edit locked: Locked, target: Target, by: Member) {
+  before = locked.well
+  if target.fit_id != before.previous_fit_id { panic("the target names the previous fit") }
+
+  adopt_target(edit locked, target, by, before.previous_reason)
+  locked.well.previous_fit_id = before.adopted_fit_id
+  locked.well.previous_reason = before.adoption_reason
 }

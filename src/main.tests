@@ -998,6 +998,184 @@ test "the database itself refuses a previous adoption with no fit" {
   })
 }
 
+// ## Restoring
+
+fn restore(lead: TestClient, well: Str) -> Reply { lead.post("{well}/adoption/restore", "") }
+
+fn expect_adoption(reply: Reply, fit_id: Int, reason: Str?, by: Str = "ann") {
+  expect reply.status() == 200 and reply.int_at("adopted_fit_id") == fit_id
+  expect reply.json_at("adoption_reason") == json.encode(reason)
+  expect reply.text_at("adopted_by") == by
+}
+
+fn is_conflict(reply: Reply, code: Str) -> Bool {
+  reply.status() == 409 and reply.text_at("code") == code
+}
+
+test "any lead restores a fit with its reason, and restoring again swaps them back" {
+  with_choices(Choices { ann, cat, bo, well, x, z, .. } => {
+    _ = adopt(ann, well, z, "Logger drifted after 30 min")
+    replacing = adopt(ann, well, x)
+    restored = restore(cat, well)
+    expect_adoption(restored, z, "Logger drifted after 30 min", "cat")
+    expect bo.get(well).body == restored.body
+    expect ids_in(search_by(bo, "is_adopted")) == [z]
+    expect restore(ann, well).body == replacing.body
+    expect_adoption(bo.get(well), x, none)
+  })
+}
+
+test "restoring a withdrawn adoption uses it up" {
+  with_choices(Choices { ann, well, x, .. } => {
+    expect is_conflict(restore(ann, well), "no_previous_adoption")
+    _ = adopt(ann, well, x, "Longest window")
+    expect is_conflict(restore(ann, well), "no_previous_adoption")
+
+    for _ in 0..2 { expect ann.delete("{well}/adoption").status() == 204 }
+    expect_adoption(restore(ann, well), x, "Longest window")
+    expect is_conflict(restore(ann, well), "no_previous_adoption")
+    expect_adoption(ann.get(well), x, "Longest window")
+  })
+}
+
+test "restoring reaches back only one adoption" {
+  with_choices(Choices { ann, well, x, y, z, .. } => {
+    for fit_id in [x, y] { _ = adopt(ann, well, fit_id) }
+    _ = adopt(ann, well, z, "Early data only")
+    expect_adoption(restore(ann, well), y, none)
+    expect_adoption(restore(ann, well), z, "Early data only")
+    expect_adoption(restore(ann, well), y, none)
+  })
+}
+
+test "restoring brings back a reason that was overwritten, even by two leads" {
+  with_choices(Choices { ann, cat, well, x, .. } => {
+    _ = adopt(ann, well, x, "Agrees with P90")
+    for lead in [ann, cat] { expect adopt(lead, well, x, "oops").status() == 200 }
+    expect_adoption(restore(ann, well), x, "Agrees with P90")
+  })
+}
+
+test "restoring an adoption that has been made again changes just who adopted it" {
+  with_choices(Choices { ann, cat, well, x, .. } => {
+    _ = adopt(ann, well, x, "Longest window")
+    _ = ann.delete("{well}/adoption")
+    _ = adopt(ann, well, x, "Longest window")
+    expect_adoption(restore(cat, well), x, "Longest window", "cat")
+    expect_adoption(restore(ann, well), x, "Longest window")
+  })
+}
+
+test "refusals and a restart leave the previous adoption for restoring" {
+  with_choices(Choices { ann, bo, well, x, y, z, .. } => {
+    for fit_id in [x, y] { _ = adopt(ann, well, fit_id) }
+    expect is_conflict(adopt(ann, well, z), "reason_needed")
+    expect restore(bo, well).status() == 403
+
+    // An outsider can't reach it by way of a project of their own, either.
+    (dee, project) = (sign_up("dee"), well.cut_text("/wells/").0)
+    expect restore(dee, well).status() == 404
+    expect restore(dee, well.replace(project, add_project(dee))).status() == 404
+    expect is_conflict(restore(ann, add_well(ann, project, "P90")), "no_previous_adoption")
+    expect_adoption(ann.get(well), y, none)
+
+    restart_after(1h)
+    expect_adoption(restore(ann, well), x, none)
+  })
+}
+
+test "restoring twice under one key swaps once" {
+  with_choices(Choices { ann, well, x, y, .. } => {
+    _ = adopt(ann, well, x)
+    _ = ann.delete("{well}/adoption")
+    _ = adopt(ann, well, y)
+    retrying = ann.with_header("idempotency-key", "undo")
+    for _ in 0..2 { expect_adoption(restore(retrying, well), x, none) }
+    expect_adoption(ann.get(well), x, none)
+    expect_adoption(restore(ann, well), y, none)
+  })
+}
+
+test "restoring never adopts a fit whose upload has been corrected" {
+  with_choices(Choices { ann, bo, well, x, y, .. } => {
+    for fit_id in [x, y] { _ = adopt(ann, well, fit_id, "Late data") }
+    if each(true, false) { _ = ann.delete("{well}/adoption") }
+
+    // Going back to the first upload's readings is a correction too.
+    for drawdowns in [barrier, clean] {
+      corrected = send_readings(bo, well, readings_at(day_times, drawdowns))
+      expect is_conflict(restore(ann, well), "outdated_upload")
+      expect bo.get(well).body == corrected.body
+    }
+
+    current = try_fit(bo, well, 4, 12, upload: 3).int_at("id")
+    adopted = adopt(ann, well, current)
+    expect is_conflict(restore(ann, well), "outdated_upload")
+    expect bo.get(well).body == adopted.body and previous_adoptions() == ["{y} Late data"]
+
+    _ = ann.delete("{well}/adoption")
+    expect restore(ann, well).body == adopted.body
+  })
+}
+
+test "restoring never adopts a fit with a warning and no reason, as an old adoption may be" {
+  with_old_fits([], ann => {
+    well = "{old_project}/wells/1"
+    if each(true, false) {
+      _ = ann.delete("{well}/adoption")
+    } else {
+      _ = adopt(ann, well, try_fit(ann, well, 4, 12).int_at("id"), "All of the late data")
+    }
+
+    before = ann.get(well)
+    refused = restore(ann, well)
+    expect is_conflict(refused, "reason_needed") and refused.body == adopt(ann, well, 1).body
+    expect ann.get(well).body == before.body and previous_adoptions() == ["1"]
+    expect_adoption(adopt(ann, well, 1, "Nothing better"), 1, "Nothing better")
+  })
+}
+
+test "an adoption from before there was restoring comes back, but not the one that it replaced" {
+  before = database.Migrations.steps[..32]  // The next is add_previous_adoption.
+
+  // Fit 1 is X and fit 2 is Z, as the older build saved them.
+  old_rows: List<Sql> = [
+    old_team,
+    "insert into well (project, name, aquifer) values ('tenant:1', 'C', 'Sand')",
+    """
+      insert into upload (project, well_id, number, series, pumping_rate_m3_s, distance_m,
+        reading_count, uploaded_by)
+      values ('tenant:1', 1, 1, {stored_series(clean)}, 0.01, 30, 12, 'ann')
+      """,
+    """
+      with added as (
+        insert into fit (project, well_id, upload, first_reading, from_s, fitted_by,
+          last_reading, to_s, slope_m, t0_s, transmissivity_m2_s, storativity, largest_u)
+        select 'tenant:1', 1, 1, 4, 600, 'ann', * from (values
+          (12, 86400, 0.36602965867535564, 7.937587503823824, 0.005005985044571851,
+            9.933861083530618e-05, 0.007441488284834835),
+          (6, 1800, 0.36476523066452293, 7.795835361376646, 0.0050233378709381,
+            9.79027875160043e-05, 0.007308595651290606)) lines)
+      insert into fit_quality (project, well_id, fit_id, log_cycles, scatter, bend, early_gap,
+        warning_count, warnings)
+      values
+        ('tenant:1', 1, 1, 2.1583624920952498, 0.0009218565419566627, 0.004237985283161442,
+          0.028567599865405947, 0, '[]'),
+        ('tenant:1', 1, 2, 0.47712125471966244, 0.00027885161885112154, -0.005384780914857598,
+          0.023885877028381058, 1, '["short_span"]')
+      """,
+    "update well set current_upload = 1, adopted_fit_id = 1, adopted_by = 'ann'",
+    "update well set adopted_fit_id = 2, adoption_reason = 'Early data only'",
+  ]
+
+  test_db.run(main, before, inserts: old_rows, () => {
+    (ann, well) = (sign_up("ann"), "{old_project}/wells/1")
+    expect is_conflict(restore(ann, well), "no_previous_adoption")
+    expect adopt(ann, well, try_fit(ann, well, 6, 12).int_at("id")).status() == 200
+    expect_adoption(restore(ann, well), 2, "Early data only")
+  })
+}
+
 // ## Invitations
 
 test "someone who's invited is an outsider until they accept" {
@@ -1234,15 +1412,17 @@ fn stored_series(drawdowns: [F64]) -> Text {
 
 const old_project = "/projects/tenant:1"
 
+const old_team: Sql = """
+  with added as (insert into project (id, name, created_by) values ('tenant:1', 'Dalem', 'ann'))
+  insert into st_seat (tenant, who, role) values ('tenant:1', 'ann', 'lead')
+  """
+
 // Ann's team adopted fit 1, of E. They also saved fit 2, of D, and then corrected that well with
 // C's drawdowns. The lines are the ones that the older build saved.
 fn with_old_fits(more_rows: [Sql], scene: fn(TestClient)) {
   before = database.Migrations.steps[..27]  // The next is create_fit_quality.
   old_rows: List<Sql> = [
-    """
-      with added as (insert into project (id, name, created_by) values ('tenant:1', 'Dalem', 'ann'))
-      insert into st_seat (tenant, who, role) values ('tenant:1', 'ann', 'lead')
-      """,
+    old_team,
     "insert into well (project, name, aquifer) values ('tenant:1', 'E', 'Sand'), ('tenant:1', 'D', 'Sand')",
     """
       insert into upload (project, well_id, number, series, pumping_rate_m3_s, distance_m,
@@ -2119,6 +2299,8 @@ fn set_up_team(name: Str) -> Customer {
   _ = analyst.get(trial_path(well, 4, 7))
   fit_id = try_fit(analyst, well, 4).int_at("id")
   _ = adopt(lead, well, fit_id, "{name} reason")
+  _ = adopt(lead, well, fit_id, "{name} second reason")
+  for _ in 0..2 { _ = restore(lead, well) }
   _ = comment(analyst, "{project}/fits/{fit_id}", "{name} comment")
   _ = save_search(lead, "{name} search", "is_adopted")
 
@@ -2128,6 +2310,7 @@ fn set_up_team(name: Str) -> Customer {
       (analyst, "PUT /projects/:project/members/:name"),
       (analyst, "PATCH /projects/:project/wells/:well_id"),
       (analyst, "PUT DELETE /projects/:project/wells/:well_id/adoption"),
+      (analyst, "POST /projects/:project/wells/:well_id/adoption/restore"),
     ],
     leavers: [(leaver, lead.new_request("DELETE", "{project}/members/{name}.leaver", ""))],
   }
@@ -2192,11 +2375,16 @@ test "an outsider can't tell what a team has done" {
       fit_id = try_fit(ann, well, 4).int_at("id")
       _ = comment(ann, "{project}/fits/{fit_id}", "There's a boundary.")
       _ = save_search(ann, "Chalk", "is_adopted")
+      _ = adopt(ann, well, fit_id, "It will do for now.")
       adopt(ann, well, fit_id, "It's the best we have.")
     })
 
     even_out_ids()
-    for outsider in [cy, anonymous()] { _ = outsider.delete("{project}/members/dee") }
+    for outsider in [cy, anonymous()] {
+      _ = outsider.delete("{project}/members/dee")
+      _ = restore(outsider, "{project}/wells/2")
+    }
+
     worlds.also_get(["/fits?filter=is_adopted", "/fits?sort=transmissivity_m2_s&limit=1"])
   })
 }
