@@ -1096,6 +1096,56 @@ test "restoring twice under one key swaps once" {
   })
 }
 
+test "restoring swaps once when it's retried, even if a reply is lost" {
+  with_choices(Choices { ann, well, x, y, .. } => {
+    for fit_id in [x, y] { _ = adopt(ann, well, fit_id) }
+    retrying = ann.with_header("idempotency-key", "undo")
+    _ = simulate(only: [:lost_reply], () => restore(retrying, well))
+    expect_adoption(restore(retrying, well), x, none)
+    expect_adoption(ann.get(well), x, none)
+  })
+}
+
+test "leads who are restoring at once take turns, so neither adoption is lost" {
+  with_choices(Choices { ann, cat, well, x, z, .. } => {
+    _ = adopt(ann, well, z, "Early data only")
+    _ = adopt(ann, well, x)
+    leads = [ann, cat, ann]
+    restored = tasks.map_index(3, i => restore(leads[i], well).int_at("adopted_fit_id"))
+    expect restored.sorted() == [x, z, z]
+    expect ann.get(well).text_at("adoption_reason") == "Early data only"
+    expect_adoption(restore(ann, well), x, none)
+  })
+}
+
+test "restoring that races an adoption or a correction ends as if they had taken turns" {
+  with_choices(Choices { ann, cat, bo, well, x, y, z } => {
+    _ = adopt(ann, well, z, "Early data only")
+    _ = adopt(ann, well, x)
+    (restorer, is_correction) = (each(0, 1), each(true, false))
+    replies = tasks.map_index(2, i => {
+      if i == restorer { return restore(ann, well) }
+      if is_correction {
+        return send_readings(bo, well, readings_at(day_times, barrier))
+      }
+
+      adopt(cat, well, y)
+    })
+
+    (restored, other) = (replies[restorer], replies[1 - restorer])
+    expect other.status() == if is_correction { 201 } else { 200 }
+    if restored.status() == 200 and restored.int_at("adopted_fit_id") == z {
+      expect bo.get(well).body == other.body and previous_adoptions() == ["{z} Early data only"]
+    } else if is_correction {
+      expect is_conflict(restored, "outdated_upload")
+      expect bo.get(well).body == other.body and previous_adoptions() == ["{x}"]
+    } else {
+      expect_adoption(restored, x, none)
+      expect bo.get(well).body == restored.body and previous_adoptions() == ["{y}"]
+    }
+  })
+}
+
 test "restoring never adopts a fit whose upload has been corrected" {
   with_choices(Choices { ann, bo, well, x, y, .. } => {
     for fit_id in [x, y] { _ = adopt(ann, well, fit_id, "Late data") }
@@ -2139,12 +2189,19 @@ type Step =
   | fit(Person, Bore, is_early: Bool, is_outdated: Bool, is_short: Bool)
   | adopt(Person, Bore, age: u8, reason: Reason?)
   | withdraw(Person, Bore)
+  | restore(Person, Bore)
   | seat_bo(Seat)
   | restart
 
 type Steps = List<Step> where it.size <= 24
 
-data ModelWell { path: Text, uploads: Int = 0, adopted: (Int, Person, Reason?)? = none }
+data ModelWell {
+  path: Text,
+  uploads: Int = 0,
+  adopted: (Int, Person, Reason?)? = none,
+  previous: (Int, Reason?)? = none,
+}
+
 data ModelFit { id: Int, bore: Bore, upload: Int, by: Person, is_short: Bool }
 data Model { wells: [ModelWell; 2], fits: List<ModelFit> = [], bo: Seat = :analyst }
 
@@ -2153,6 +2210,13 @@ const model_times: List<F64> = [60.0, 120.0, 300.0, 600.0, 1200.0, 1800.0, 7200.
 
 // Each upload has a slope of its own, so a fit's line shows which one it came from.
 fn slope_for(bore: Bore, upload: Int) -> F64 { 0.5 * F64(upload) + 0.1 * F64(Int(bore)) }
+
+fn ModelWell.present(self) -> (Int, Reason?)? { @adopted.map(((id, _, reason)) => (id, reason)) }
+
+fn ModelWell.end_adoption(edit self) {
+  @previous = @present() else @previous
+  @adopted = none
+}
 
 fn Team.client(self, who: Person) -> read TestClient {
   if who is :ann { @ann } else { @bo }
@@ -2174,7 +2238,7 @@ fn Model.take_step(edit self, team: Team, step: Step) {
       expect team.client(who).post("{well.path}/uploads", body).status() == expected
       if expected == 201 {
         well.uploads += 1
-        well.adopted = none
+        well.end_adoption()
       }
     }
     :repeat_upload(who, bore) => {
@@ -2205,7 +2269,12 @@ fn Model.take_step(edit self, team: Team, step: Step) {
       expected = @refusal(who, needs_lead: true) else verdict
       reply = adopt(team.client(who), @wells[Int(bore)].path, fit.id, reason?.name)
       expect reply.status() == expected
-      if expected == 200 { @wells[Int(bore)].adopted = (fit.id, who, reason) }
+      if expected == 200 {
+        edit well = @wells[Int(bore)]
+        if well.present() != some((fit.id, reason)) { well.end_adoption() }
+        well.adopted = (fit.id, who, reason)
+      }
+
       if expected == 409 {
         expect reply.text_at("code")
           == if fit.upload < uploads { "outdated_upload" } else { "reason_needed" }
@@ -2214,7 +2283,24 @@ fn Model.take_step(edit self, team: Team, step: Step) {
     :withdraw(who, bore) => {
       expected = @refusal(who, needs_lead: true) else 204
       expect team.client(who).delete("{@wells[Int(bore)].path}/adoption").status() == expected
-      if expected == 204 { @wells[Int(bore)].adopted = none }
+      if expected == 204 { @wells[Int(bore)].end_adoption() }
+    }
+    :restore(who, bore) => {
+      well = @wells[Int(bore)]
+      reply = restore(team.client(who), well.path)
+      if @refusal(who, needs_lead: true) is some(status) {
+        expect reply.status() == status
+      } else if well.previous is some((id, reason)) {
+        if @fits.any(fit => fit.id == id and fit.upload < well.uploads) {
+          expect is_conflict(reply, "outdated_upload")
+        } else {
+          expect_adoption(reply, id, reason?.name, who.name)
+          @wells[Int(bore)].previous = well.present()
+          @wells[Int(bore)].adopted = (id, who, reason)
+        }
+      } else {
+        expect is_conflict(reply, "no_previous_adoption")
+      }
     }
     :seat_bo(:outsider) => {
       expected = if @bo is :outsider { 404 } else { 204 }
@@ -2241,6 +2327,12 @@ fn Model.compare(self, team: Team) {
     reason = if well.adopted is some((_, _, given)) { given } else { none }
     expect shown.json_at("adoption_reason") == json.encode(reason?.name)
   }
+
+  kept = @wells.filter_map(well => well.previous)
+  expect previous_adoptions() == kept.map(((id, reason)) => match reason {
+    some(given) => "{id} {given.name}"
+    none => "{id}"
+  })
 
   listed = team.ann.get("/fits")
   expect listed.int_at("items.size") == @fits.size
@@ -2273,7 +2365,10 @@ test "uploads, fits and adoptions agree with a plain model" (steps: Steps) {
       model.take_step(team, :adopt(:ann, bore, age: 0, reason: :drift))
     }
 
-    for step in steps {
+    // One also has a previous adoption to bring back.
+    model.take_step(team, :adopt(:ann, :p90, age: 0, reason: :boundary))
+
+    for step in steps + Bore.all.map(bore => Step.restore(:ann, bore)) {
       model.take_step(team, step)
       model.compare(team)
     }

@@ -1,7 +1,7 @@
 #!/usr/bin/env python3
 """Runs two copies of the built program on one database: the largest uploads and some misleading
-ones, checked against Python's own regression, and then a team that corrects, fits and adopts on one
-well at once."""
+ones, checked against Python's own regression, and then a team that corrects, fits, adopts and
+restores on one well at once."""
 import json
 import math
 import os
@@ -235,6 +235,26 @@ def busy_well(token, well):
     assert expect(200, token, "GET", well)["current_upload"] == workers * rounds
 
 
+def busy_restoring(token, well):
+    """Each call has to swap two adoptions once. Their reasons are as long as any can be."""
+    expect(201, token, "POST", f"{well}/uploads", noisy_upload(100_000, 1))
+    reasons = {}
+    for first, letter in [(1001, "💧"), (2001, "🪨")]:
+        fit_id = expect(201, token, "POST", f"{well}/fits", window(1, first, 100_000))["id"]
+        reasons[fit_id] = letter * 4000
+        choice = {"fit_id": fit_id, "reason": reasons[fit_id]}
+        adopted = expect(200, token, "PUT", f"{well}/adoption", choice)
+
+    def restore(turn):
+        restored = expect(200, token, "POST", f"{well}/adoption/restore", None, turn % 2)
+        assert restored["adoption_reason"] == reasons[restored["adopted_fit_id"]]
+        return restored["adopted_fit_id"]
+
+    with ThreadPoolExecutor(6) as pool:
+        assert sorted(pool.map(restore, range(60))) == sorted([*reasons] * 30)
+    assert expect(200, token, "GET", well) == adopted
+
+
 def main():
     for copy in range(2):
         wait_until_up(copy)
@@ -242,7 +262,7 @@ def main():
     token = expect(201, None, "POST", "/accounts", login)["token"]
     project = expect(201, token, "POST", "/projects", {"name": "Dalem"})["id"]
     wells = f"/projects/{project}/wells"
-    for scene in [largest_upload, hardest_rejections, boundaries, busy_well]:
+    for scene in [largest_upload, hardest_rejections, boundaries, busy_well, busy_restoring]:
         well = expect(201, token, "POST", wells, {"name": scene.__name__, "aquifer": "Sand"})
         scene(token, f"{wells}/{well['id']}")
 
