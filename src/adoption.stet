@@ -57,6 +57,11 @@ fn adopt_target(edit locked: Locked, target: Target, by: Member, reason: Text?) 
     locked.well.adopted_fit_id == target.fit_id and locked.well.adoption_reason == reason
   }
 
+  // With the fit and the reason that the well already has, it leaves the previous adoption alone.
+  claim if succeeds and (old locked).well.present() == (target.fit_id, reason) {
+    locked.well.previous() == (old locked).well.previous()
+  }
+
   // A reason is asked for just when a fit with a warning could otherwise be adopted, even if it's
   // the one that's adopted now.
   claim if by.role is :lead
@@ -104,6 +109,24 @@ fn restore(lead: Lead, edit tx: Tx, well_id: Int) -> Outcome {
 // This is an adoption like any other, so it's refused if the fit's upload has been corrected, or if
 // the fit was adopted with no reason before it had a warning.
 fn restore_target(edit locked: Locked, target: Target, by: Member) {
+  // Only a lead restores. The previous adoption comes back as it was, and changes places with the
+  // present one, if there is one.
+  claim if succeeds {
+    by.role is :lead
+      and locked.well.present() == (old locked).well.previous()
+      and locked.well.previous() == (old locked).well.present()
+      and locked.well.adopted_by == some(by.name)
+  }
+
+  // A lead is refused just if the upload has been corrected, or a warning would have no reason.
+  claim if by.role is :lead
+      and (old locked).fit is some(fit)
+      and (old locked).quality is some(found) {
+    succeeds
+      == ((old locked).well.current_upload == some(fit.upload)
+        and (found.warnings.value.is_empty() or (old locked).well.previous_reason is not none))
+  }
+
   before = locked.well
   if target.fit_id != before.previous_fit_id { panic("the target names the previous fit") }
 

@@ -2056,7 +2056,7 @@ test "a well can have 100 uploads, and a refused or repeated one leaves the adop
     _ = adopt(ann, well, fit_id)
     expect is_over_quota(bo.post("{well}/uploads", upload_body()), "100 uploads")
     expect bo.post("{well}/uploads", upload_body(slope: 100.0)).status() == 200
-    expect bo.get(well).int_at("adopted_fit_id") == fit_id
+    expect bo.get(well).int_at("adopted_fit_id") == fit_id and previous_adoptions().is_empty()
     expect bo.post("{add_well(bo, project, "P90")}/uploads", upload_body()).status() == 201
   })
 }

@@ -23,6 +23,10 @@ pub data Standing is Row {
   previous_reason: Text? = none,
 }
 
+// The fit and the reason of each adoption, for claims to compare.
+pub spec fn Standing.present(self) -> (Int?, Text?) { (@adopted_fit_id, @adoption_reason) }
+pub spec fn Standing.previous(self) -> (Int?, Text?) { (@previous_fit_id, @previous_reason) }
+
 pub fn Standing.adopt(edit self, fit_id: Int, lead: Str, reason: Text?) {
   if @adopted_fit_id != fit_id or @adoption_reason != reason { @withdraw_adoption() }
 
@@ -209,6 +213,21 @@ fn keep_rules<E>(
       locked.well.adoption_reason is none
     }
   }
+
+  // An adoption that's replaced or withdrawn is never lost, since it becomes the previous one.
+  // Otherwise the previous one stays, unless a lead brings back just its fit and its reason.
+  claim if succeeds
+      and (old locked).well.adopted_fit_id is not none
+      and locked.well.present() != (old locked).well.present() {
+    locked.well.previous() == (old locked).well.present()
+  } else if succeeds and locked.well.previous() != (old locked).well.previous() {
+    member.role is :lead
+      and locked.well.present() == (old locked).well.previous()
+      and locked.well.previous() == (old locked).well.present()
+  }
+
+  // A change that's refused leaves both as they were.
+  claim if fails { locked.well == (old locked).well }
 
   // Nobody saves an upload or a fit in a colleague's name.
   claim if succeeds and (old locked).upload is none and locked.upload is some(upload) {
