@@ -1352,6 +1352,87 @@ test "the members of a database from before invitations stay" {
   })
 }
 
+// Ann and Cat lead a project. Dan is an outsider, whom Cat has invited as a lead.
+data Inviting { ann: TestClient, cat: TestClient, dan: TestClient, project: Text }
+
+fn with_invitation(scene: fn(Inviting)) {
+  with_team(Team { ann, project, .. } => {
+    (cat, dan) = (add_colleague(ann, project, "cat", "lead"), sign_up("dan"))
+    expect set_role(cat, project, "dan", "lead").status() == 202
+    scene(Inviting { ann, cat, dan, project })
+  })
+}
+
+type Departure = removed | left | demoted | stepped_down
+
+fn Inviting.unseat_cat(self, how: Departure) -> Reply {
+  match how {
+    :removed => @ann.delete("{@project}/members/cat")
+    :left => @cat.delete("{@project}/members/cat")
+    :demoted => set_role(@ann, @project, "cat", "analyst")
+    :stepped_down => set_role(@cat, @project, "cat", "analyst")
+  }
+}
+
+test "an invitation ends when its sender stops leading, but only in that project" {
+  with_invitation(team => {
+    Inviting { ann, cat, dan, project } = team
+    (eve, other) = (sign_up("eve"), add_project(cat, "Dalem"))
+    _ = set_role(cat, other, "eve", "analyst")
+    expect team.unseat_cat(each(Departure.all)).status() == 204
+
+    expect accept(dan, project).status() == 404
+    expect dan.delete(invitation_to(project)).status() == 404
+    expect dan.get("/invitations").json_at("items") == "[]"
+    expect ann.get("{project}/invitations").json_at("items") == "[]"
+    expect accept(eve, other).status() == 204
+  })
+}
+
+test "leading again revives no invitation, and whoever has accepted stays" {
+  with_invitation(Inviting { ann, cat, dan, project } => {
+    eve = sign_up("eve")
+    for lead in [cat, ann] { _ = set_role(lead, project, "eve", "analyst") }
+    expect set_role(cat, project, "cat", "analyst").status() == 204
+    expect set_role(ann, project, "cat", "lead").status() == 204
+    expect accept(dan, project).status() == 404 and accept(eve, project).status() == 204
+
+    _ = set_role(cat, project, "dan", "analyst")
+    expect set_role(ann, project, "cat", "lead").status() == 204
+    expect accept(dan, project).status() == 204
+    expect ann.delete("{project}/members/cat").status() == 204
+    expect dan.get("{project}/members").json_at("items.2") == `{"name":"dan","role":"analyst"}`
+  })
+}
+
+test "an old invitation stands only if its sender still leads its project" {
+  before = database.Migrations.steps[..33]  // The last is add_previous_adoption.
+
+  // Cat was removed from the first project, and Bo was made an analyst. Both lead the second.
+  old_rows: List<Sql> = [
+    old_team,
+    """
+      with added as (insert into project (id, name, created_by) values ('tenant:2', 'Gees', 'cat'))
+      insert into st_seat (tenant, who, role)
+      values ('tenant:1', 'bo', 'analyst'), ('tenant:2', 'bo', 'lead'), ('tenant:2', 'cat', 'lead')
+      """,
+    """
+      insert into invitation (project, invitee, role, invited_by)
+      values ('tenant:1', 'dan', 'lead', 'cat'), ('tenant:1', 'eve', 'lead', 'bo'),
+        ('tenant:1', 'fay', 'lead', 'ann'), ('tenant:2', 'dan', 'lead', 'cat')
+      """,
+  ]
+
+  test_db.run(main, before, inserts: old_rows, () => {
+    (ann, dan) = (sign_up("ann"), sign_up("dan"))
+    expect accept(dan, old_project).status() == 404
+    expect ann.get("{old_project}/invitations").json_at("items")
+      == `[{"name":"fay","role":"lead","invited_by":"ann"}]`
+    expect accept(dan, "/projects/tenant:2").status() == 204
+    expect dan.get("/invitations").json_at("items") == "[]"
+  })
+}
+
 // A plain model of who is in one project, and who is invited to it.
 
 type Joiner = ann | bo | cy
