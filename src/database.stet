@@ -240,5 +240,10 @@ pub Migrations is db.Schema {
             check (previous_reason is null or previous_fit_id is not null)
         """,
     ).block_rollback(),
+    db_rules.always(
+      "invitation_is_from_lead",
+      "invitation",
+      "exists (select 1 from st_seat where tenant = invitation.project and who = invitation.invited_by and role = 'lead')",
+    ),
   ]
 }

@@ -1405,6 +1405,37 @@ test "leading again revives no invitation, and whoever has accepted stays" {
   })
 }
 
+test "the database itself refuses an invitation whose sender isn't a lead" {
+  with_invitation(_ => {
+    with db.Pool = db.new_pool(), db.Db = test_db.of_scene() {
+      rule = "invitation_is_from_lead"
+      expect rule_broken_by("delete from st_seat where who = 'cat'") == rule
+      expect rule_broken_by("update st_seat set role = 'analyst' where who = 'cat'") == rule
+      expect rule_broken_by("update invitation set invited_by = 'bo'") == rule
+    }
+  })
+}
+
+test "no invitation outlasts its sender's lead, even if it's sent or accepted at that moment" {
+  with_invitation(team => {
+    Inviting { ann, cat, dan, project } = team
+    (eve, how, turn) = (sign_up("eve"), each(Departure.all), each(0..3))
+    statuses = tasks.map_index(3, n => match (n + turn) % 3 {
+      0 => team.unseat_cat(how).status()
+      1 => set_role(cat, project, "eve", "lead").status()
+      else => accept(dan, project).status()
+    })
+
+    [unseated, invited, accepted] =
+      [0, 1, 2].map(i => statuses[(i + 3 - turn) % 3]) else panic("there are three calls")
+    expect unseated == 204 and accepted is 204 | 404
+    expect invited == 202 or invited == if how is :removed | :left { 404 } else { 403 }
+    expect ann.get("{project}/invitations").json_at("items") == "[]"
+    expect accept(dan, project).status() == 404 and accept(eve, project).status() == 404
+    expect dan.get("/projects").int_at("items.size") == if accepted == 204 { 1 } else { 0 }
+  })
+}
+
 test "an old invitation stands only if its sender still leads its project" {
   before = database.Migrations.steps[..33]  // The last is add_previous_adoption.
 
@@ -1476,6 +1507,10 @@ fn Roster.reseat(edit self, who: Joiner, role: Role?) -> Int {
   roles[Int(who)] = role
   if not roles.has(some(Role.lead)) { return 409 }
   @roles = roles
+  for edit invitation in @invited {
+    if invitation is some((_, by)) and roles[Int(by)] != some(Role.lead) { invitation = none }
+  }
+
   204
 }
 
