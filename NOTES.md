@@ -13,7 +13,7 @@ Restoring a previous adoption clashes with two of the rules below. I kept the ru
 5. The same readings always give the same line, whatever order they came in.
 6. What a colleague saved is still there the next day: no upload, fit or comment is ever changed or lost.
 7. Nobody outside my project sees or changes its work.
-8. Nobody joins a project unless they started it, or accepted a lead's invitation.
+8. Nobody joins a project unless they started it, or accepted the invitation of someone who was still its lead.
 9. A fit with a warning is adopted only with a lead's reason, and a well only ever shows the reason for its present adoption. An adoption from before there were warnings stands, with no reason.
 10. The same readings and window always get the same line and quality, whether they're tried, saved now, or were saved before fits had a quality.
 11. A warning never rejects a window.
@@ -41,7 +41,7 @@ Restoring a previous adoption clashes with two of the rules below. I kept the ru
 - Projects and comments can't be edited or deleted, and a well can't be deleted.
 - A lead may change a well's name and aquifer, under the rules for a new well. All of its fits then show, and are found by, the new values. Its uploads, fits and adoption are otherwise untouched.
 - A well's name is unique in its project. Names of wells and aquifers are compared as typed, so "Chalk" isn't "chalk" or "Chalk ".
-- I have at most one invitation to a project, and a new one replaces it. It stands until I accept or decline it, or a lead withdraws it, even if its sender leaves. Until I accept, I'm an outsider who sees just what the invitation says, and don't count as a lead. Nothing limits how often I'm invited.
+- I have at most one invitation to a project, and a new one replaces it. It stands until I accept or decline it, a lead withdraws it, or the lead who last sent it stops leading the project. Making them a lead again doesn't revive it. Until I accept, I'm an outsider who sees just what the invitation says, and don't count as a lead. Nothing limits how often I'm invited.
 - A project's last lead can't leave or step down. What someone saved stays when they leave.
 - Someone outside a project gets 404 for all of it. An analyst gets 403 for what only a lead may do.
 - A saved search is private, and has a name that's unique among its owner's. It sees the projects that they belong to when it's run.

@@ -240,6 +240,15 @@ pub Migrations is db.Schema {
             check (previous_reason is null or previous_fit_id is not null)
         """,
     ).block_rollback(),
+    // An older build would leave a former lead's invitations standing.
+    db.step(
+      "end_former_leads_invitations",
+      """
+        delete from invitation where not exists (
+          select 1 from st_seat
+          where tenant = invitation.project and who = invitation.invited_by and role = 'lead')
+        """,
+    ).block_rollback(),
     db_rules.always(
       "invitation_is_from_lead",
       "invitation",

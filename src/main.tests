@@ -1275,14 +1275,18 @@ test "a new invitation replaces the last, and accepting uses it up" {
   })
 }
 
-test "an invitation stands when its sender leaves, and is for its own project alone" {
+test "an invitation stands when another lead leaves, and is for its own project alone" {
   with_team(Team { ann, bo, project, .. } => {
     (cy, other) = (sign_up("cy"), add_project(bo, "Dalem"))
     _ = set_role(ann, project, "cy", "lead")
     expect accept(cy, other).status() == 404
     _ = set_role(bo, other, "cy", "analyst")
     _ = set_role(ann, project, "bo", "lead")
-    expect ann.delete("{project}/members/ann").status() == 204
+    expect bo.delete("{project}/members/bo").status() == 204
+
+    // The last lead can't go, so her invitation stays too.
+    expect ann.delete("{project}/members/ann").status() == 409
+    expect set_role(ann, project, "ann", "analyst").status() == 409
 
     first = cy.get("/invitations?limit=1")
     expect first.text_at("items.0.project_name") == "Dalem"

@@ -55,6 +55,7 @@ fn set_member(lead: Lead, edit tx: Tx, name: Str, new: NewRole) -> Response {
   who = name.lower_ascii()
   if not access.has_account(edit tx, who) { fail error.not_found("nobody has that name") }
   if tx.execute_one<Colleague>(access.role_change<Colleague>(lead, who, new.role)) is not none {
+    if new.role is not :lead { end_invitations_from(who, lead.member, edit tx) }
     return http.empty(204)
   }
 
@@ -74,9 +75,16 @@ fn remove_member(member: Member, edit tx: Tx, name: Str) {
       "delete from {access.editable_invitations(member)} where invitee = {who} returning *"
     )
     if withdrawn is not none { return }
+
+    // This comes first, since a lead who has left can't reach the project's rows.
+    end_invitations_from(who, member, edit tx)
   }
 
   tx.must_change(access.removal_of(who, member))
+}
+
+fn end_invitations_from(sender: Str, member: Member, edit tx: Tx) {
+  tx.execute("delete from {access.editable_invitations(member)} where invited_by = {sender}")
 }
 
 data Invitee is Json { name: Text, role: Role, invited_by: Text }
