@@ -403,8 +403,15 @@ fn theis_readings(drawdowns: [F64]) -> List<Reading> {
   List.filled_by(10, i => Reading { elapsed_s: theis_times[i], drawdown_m: drawdowns[i] })
 }
 
-fn send_readings(analyst: TestClient, well: Str, sent: [Reading], distance: F64 = 30.0) -> Reply {
-  body = json.object().put("pumping_rate_m3_s", 0.01).put("distance_m", distance)
+fn send_readings(
+  analyst: TestClient,
+  well: Str,
+  sent: [Reading],
+  distance: F64 = 30.0,
+  corrects: Int? = none,
+) -> Reply {
+  var body = json.object().put("pumping_rate_m3_s", 0.01).put("distance_m", distance)
+  if corrects is some(number) { body = body.int("corrects", number) }
   analyst.post("{well}/uploads", body.put("readings", sent).finish())
 }
 
@@ -1223,6 +1230,69 @@ test "an adoption from before there was restoring comes back, but not the one th
     expect is_conflict(restore(ann, well), "no_previous_adoption")
     expect adopt(ann, well, try_fit(ann, well, 6, 12).int_at("id")).status() == 200
     expect_adoption(restore(ann, well), 2, "Early data only")
+  })
+}
+
+// ## Corrections
+
+// C's readings, but for these, which are given by number.
+fn mended(mends: [(Int, F64)]) -> List<Reading> {
+  var sent = readings_at(day_times, clean)
+  for (number, drawdown_m) in mends { sent[number - 1].drawdown_m = drawdown_m }
+  sent
+}
+
+fn is_upload_conflict(reply: Reply, current: Int?) -> Bool {
+  is_conflict(reply, "upload_conflict") and reply.json_at("current_upload") == json.encode(current)
+}
+
+test "a correction of an earlier upload doesn't undo a colleague's" {
+  with_choices(Choices { ann, cat, bo, well, x, .. } => {
+    by_bo = (6, 0.863)
+    by_cat = (9, 1.194)
+    _ = adopt(ann, well, x)
+    expect send_readings(bo, well, mended([by_bo]), corrects: 1).status() == 201
+    adopted = adopt(ann, well, try_fit(ann, well, 4, 12, upload: 2).int_at("id"))
+
+    for corrects in [some(1), 3, none] {
+      expect is_upload_conflict(send_readings(cat, well, mended([by_cat]), corrects: corrects), 2)
+      repeated = send_readings(bo, well, mended([by_bo]), corrects: corrects)
+      expect repeated.status() == 200 and repeated.body == adopted.body
+    }
+
+    expect ann.get("{well}/uploads").int_at("items.size") == 2 and previous_adoptions() == ["{x}"]
+    both = send_readings(cat, well, mended([by_bo, by_cat]), corrects: 2)
+    expect both.status() == 201 and both.int_at("current_upload") == 3
+    expect both.json_at("adopted_fit_id") == "null"
+  })
+}
+
+test "an upload that corrects nothing is saved only as a well's first" {
+  with_team(Team { bo, project, .. } => {
+    (well, field) = (add_well(bo, project, "P90"), each("", `"corrects":null,`))
+    expect bo.post("{well}/uploads", "\{{field}{upload_body()[1..]}").status() == 201
+    refused = bo.post("{well}/uploads", "\{{field}{upload_body(slope: 0.6)[1..]}")
+    expect is_upload_conflict(refused, 1)
+  })
+}
+
+test "a first upload corrects none, and of eight corrections at once just one is saved" {
+  with_team(Team { bo, project, .. } => {
+    (well, sent) = (add_well(bo, project, "P90"), mended([]))
+    expect is_upload_conflict(send_readings(bo, well, sent, corrects: each(0, 1)), none)
+    for malformed in ["1.5", `"1"`, "true", "[1]"] {
+      refused = bo.post("{well}/uploads", "\{\"corrects\":{malformed},{upload_body()[1..]}")
+      expect refused.status() == 400 and refused.text_at("field") == "corrects"
+    }
+
+    expect send_readings(bo, well, sent + sent, corrects: 1).text_at("code") == "repeated_time"
+    expect send_readings(bo, well, sent).status() == 201
+
+    replies = tasks.map_index(8, i => send_readings(bo, well, sent, F64(31 + i), corrects: 1))
+    expect replies.count(reply => is_upload_conflict(reply, 2)) == 7
+    winner = replies.find_where(reply => reply.status() == 201) else panic("one is saved")
+    listed = bo.get("{well}/uploads")
+    expect listed.int_at("items.size") == 2 and listed.int_at("items.0.distance_m") == 31 + winner
   })
 }
 
