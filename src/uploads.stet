@@ -23,7 +23,13 @@ pub fn add_routes(edit router: http.Router<Text>) {
 // That's more than a day from a logger that reads every second.
 type Readings = List<Reading> where 1 <= it.size <= 100_000, "must have 1 to 100,000 readings"
 
-data NewUpload is Json { pumping_rate_m3_s: PumpingRate, distance_m: Metres, readings: Readings }
+// `corrects` is the upload that this one was made from. A well's first has none.
+data NewUpload is Json {
+  pumping_rate_m3_s: PumpingRate,
+  distance_m: Metres,
+  readings: Readings,
+  corrects: Int?,
+}
 
 type Outcome = saved(Well) | unchanged(Well)
 
@@ -47,7 +53,7 @@ fn add_upload(member: Member, edit tx: Tx, well_id: Int, new: NewUpload) -> Outc
 
   // The transaction is serializable, so it runs again if another upload takes this number first.
   current = wells.find_well(member, edit tx, well_id).current_upload
-  next = Target { well_id, upload: (current else 0) + 1, replaced: current }
+  next = Target { well_id, upload: (current else 0) + 1, replaced: current, corrects: new.corrects }
   well_state.change(edit tx, member, next, (locked, target, by) => {
     save_unless_repeated(edit locked, target, sent, by.name)
   })

@@ -77,8 +77,13 @@ pub data Fit is Json, Row {
 }
 
 // A well's history keeps growing, so a change names the rows that it needs, and loads only those.
-// `replaced` is the upload that a new one would take the place of.
-pub data Target { well_id: Int, upload: Int? = none, replaced: Int? = none, fit_id: Int? = none }
+pub data Target {
+  well_id: Int,
+  upload: Int? = none,
+  replaced: Int? = none,  // The upload that a new one would take the place of.
+  corrects: Int? = none,  // The upload that the new one's sender made it from. It isn't loaded.
+  fit_id: Int? = none,
+}
 
 // The target's rows. One is none if it wasn't named, or doesn't exist yet.
 pub data Locked {
@@ -184,6 +189,11 @@ fn keep_rules<E>(
       or (target.replaced == (old locked).well.current_upload
         and locked.replaced is some(replaced)
         and replaced.measurements() != upload.measurements())
+  }
+
+  // It replaces only the upload that its sender named, so it undoes nothing that they hadn't seen.
+  claim if succeeds and locked.well.current_upload != (old locked).well.current_upload {
+    target.corrects == (old locked).well.current_upload
   }
 
   // A new upload shows how many readings it has.
