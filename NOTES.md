@@ -9,7 +9,7 @@ Restoring a previous adoption clashes with two of the rules below. I kept the ru
 1. A saved fit holds no point whose u exceeds 0.01 under that fit's own transmissivity and storativity.
 2. A window that starts too early is rejected, and I'm told the earliest point that can be kept. The window that a rejection names is saved when I send it, so long as the upload is still current and the well has room for a fit.
 3. A window is a run of at least three consecutive readings from one well, in time order, and all of them exist.
-4. A well has at most one adopted fit, which a lead chose, and which belongs to the well's current upload. An upload withdraws the adoption exactly when it differs from the current one.
+4. A well has at most one adopted fit, which a lead chose, and which belongs to the well's current upload. An upload that isn't refused withdraws the adoption exactly when it differs from the current one.
 5. The same readings always give the same line, whatever order they came in.
 6. What a colleague saved is still there the next day: no upload, fit or comment is ever changed or lost.
 7. Nobody outside my project sees or changes its work.
@@ -19,9 +19,11 @@ Restoring a previous adoption clashes with two of the rules below. I kept the ru
 11. A warning never rejects a window.
 12. Only a lead brings an adoption back, and it comes back with just the fit and the reason that it had.
 13. A request that's refused changes neither the present adoption nor the previous one.
+14. A correction replaces only the upload that its sender named, even when several arrive at once. One that's refused leaves the uploads and both adoptions as they were.
 
 ## Other rules
-- An upload whose rate, distance and readings, in any order, equal the current one's as numbers changes nothing, even at 100 uploads. Any other is a correction, including a copy of an older upload. It replaces all of the readings, and any member may send one.
+- An upload whose rate, distance and readings, in any order, equal the current one's as numbers changes nothing, even at 100 uploads, and whichever upload it names. Any other is a correction, including a copy of an older upload. It replaces all of the readings, and any member may send one.
+- `upload_conflict` comes after any 400, and before the quota. A `corrects` that isn't null or an integer of 64 bits gets 400, and one that no upload has, such as 0, is a conflict.
 - The pumping rate comes with each upload, so a wrong rate is corrected as a wrong reading is. A bore that's watched in two tests is entered as two wells.
 - Fits of an earlier upload stay, with their comments, and searches find them. They show `is_current: false`. Fitting or adopting on an earlier upload gets 409 `outdated_upload`.
 - An upload has 1 to 100,000 readings, and no two have the same time. A reading at time 0 is refused, since it has no place on a logarithmic scale.

@@ -281,10 +281,10 @@ fn on_line(elapsed: [F64], slope: F64 = 0.5) -> List<Reading> {
   elapsed.map(elapsed_s => Reading { elapsed_s, drawdown_m: slope * (elapsed_s / 10.0).log10() })
 }
 
-fn upload_body(elapsed: [F64] = times[..], slope: F64 = 0.5) -> Text {
+fn upload_body(elapsed: [F64] = times[..], slope: F64 = 0.5, corrects: Int? = none) -> Text {
   `{"pumping_rate_m3_s":0.01,"distance_m":50,"readings":`
     + json.encode(on_line(elapsed, slope))
-    + "}"
+    + if corrects is some(number) { ",\"corrects\":{number}}" } else { "}" }
 }
 
 // Ann leads a project in which Bo is an analyst, and whose well has one upload.
@@ -303,7 +303,9 @@ fn with_team(scene: fn(Team)) {
 
 test "a correction becomes the current upload, and the earlier one is kept" {
   with_team(Team { ann, well, .. } => {
-    expect ann.post("{well}/uploads", upload_body([1000.0, 100.0])).int_at("current_upload") == 2
+    expect ann.post("{well}/uploads", upload_body([1000.0, 100.0], corrects: 1))
+        .int_at("current_upload")
+      == 2
     expect ann.get("{well}/uploads/2").json_at("readings.0")
       == `{"number":1,"elapsed_s":100,"drawdown_m":0.5}`
     expect ann.get("{well}/uploads/1").int_at("readings.size") == 7
@@ -330,11 +332,22 @@ test "an upload that can't be used is refused, and changes nothing" {
   })
 }
 
-test "uploads that arrive together are all kept" {
+test "uploads that arrive together are all kept, if each is sent again after a conflict" {
   with_team(Team { ann, bo, well, .. } => {
     senders = [ann, bo, ann]
     numbers = tasks.map_index(3, i => {
-      senders[i].post("{well}/uploads", upload_body(slope: F64(i + 1))).int_at("current_upload")
+      var seen = 1
+      loop {
+        reply = senders[i].post("{well}/uploads", upload_body(slope: F64(i + 1), corrects: seen))
+        current = reply.int_at("current_upload")
+        if reply.status() == 201 {
+          expect current == seen + 1
+          return current
+        }
+
+        expect is_conflict(reply, "upload_conflict") and current > seen
+        seen = current
+      }
     })
 
     expect numbers.sorted() == [2, 3, 4]
@@ -344,7 +357,8 @@ test "uploads that arrive together are all kept" {
 test "copies of an upload that arrive together are saved once" {
   with_team(Team { ann, bo, project, well } => {
     (senders, to) = ([ann, bo, ann], each(well, add_well(bo, project, "P90")))
-    replies = tasks.map_index(3, i => senders[i].post("{to}/uploads", upload_body(slope: 0.6)))
+    body = upload_body(slope: 0.6, corrects: if to == well { 1 } else { none })
+    replies = tasks.map_index(3, i => senders[i].post("{to}/uploads", body))
     expect replies.map(reply => reply.status()).sorted() == [200, 200, 201]
     expect replies.all(reply => reply.body == bo.get(to).body)
   })
@@ -385,7 +399,7 @@ test "an early window is rejected, with the earliest point that can be kept" {
     expect rejected.int_at("earliest_kept.elapsed_s") == 600
     expect is_close(rejected, "earliest_kept.u", 0.009375)
 
-    _ = bo.post("{well}/uploads", upload_body(times[..3]))
+    _ = bo.post("{well}/uploads", upload_body(times[..3], corrects: 1))
     expect try_fit(bo, well, 1, 3, upload: 2).json_at("earliest_kept") == "null"
     expect bo.get("{well}/fits").int_at("items.size") == 0
   })
@@ -462,7 +476,7 @@ test "a window has to be a rising run of the current upload's readings" {
     expect try_fit(bo, well, 4, upload: 2).status() == 404
     expect try_fit(bo, add_well(bo, project, "P90"), 4).status() == 404
 
-    _ = bo.post("{well}/uploads", upload_body(slope: -0.5))
+    _ = bo.post("{well}/uploads", upload_body(slope: -0.5, corrects: 1))
     expect try_fit(bo, well, 4).text_at("code") == "outdated_upload"
     expect try_fit(bo, well, 4, upload: 2).text_at("code") == "no_line"
   })
@@ -471,8 +485,8 @@ test "a window has to be a rising run of the current upload's readings" {
 test "the same readings in another order give the same line" {
   with_team(Team { bo, well, .. } => {
     before = try_fit(bo, well, 4)
-    _ = bo.post("{well}/uploads", upload_body(slope: 0.6))
-    _ = bo.post("{well}/uploads", upload_body(times.reversed()))
+    _ = bo.post("{well}/uploads", upload_body(slope: 0.6, corrects: 1))
+    _ = bo.post("{well}/uploads", upload_body(times.reversed(), corrects: 2))
     expect try_fit(bo, well, 4, upload: 3).json_at("line") == before.json_at("line")
 
     listed = bo.get("{well}/fits")
@@ -574,7 +588,7 @@ test "a trial shows the readings before its window, even once the upload is corr
       expect saved.json_at(part) == tried.json_at(part)
     }
 
-    expect send_readings(bo, well, readings_at(day_times, clean)).status() == 201
+    expect send_readings(bo, well, readings_at(day_times, clean), corrects: 1).status() == 201
     expect bo.get(trial_path(well, 9, 12)).body == tried.body
     expect bo.get(trial_path(well, 9, 12, upload: 2)).json_at("quality.warnings") == "[]"
   })
@@ -725,7 +739,7 @@ test "a corrected upload withdraws the adoption, but a refused one doesn't" {
     expect bo.post("{well}/uploads", upload_body([60.0, 60.0])).status() == 400
     expect bo.get(well).int_at("adopted_fit_id") == fit_id
 
-    corrected = bo.post("{well}/uploads", upload_body(slope: 0.6))
+    corrected = bo.post("{well}/uploads", upload_body(slope: 0.6, corrects: 1))
     expect corrected.json_at("adopted_fit_id") == "null"
     expect corrected.json_at("adopted_by") == "null"
     expect adopt(ann, well, fit_id).text_at("code") == "outdated_upload"
@@ -747,7 +761,7 @@ test "sending the current upload again changes nothing, but an older one is a co
     expect ann.get("{well}/uploads").int_at("items.size") == 1
 
     for (distance, number) in [(31.0, 2), (30.0, 3)] {
-      corrected = send_readings(ann, well, series_a, distance)
+      corrected = send_readings(ann, well, series_a, distance, corrects: number - 1)
       expect corrected.status() == 201 and corrected.int_at("current_upload") == number
       expect corrected.json_at("adopted_fit_id") == "null"
     }
@@ -768,7 +782,7 @@ type Resending =
   | one_more
 
 // The first drawdown is 0, and numbers are changed by as little as a float can be.
-fn resent_body(ways: [Resending], at: Int) -> Text {
+fn resent_body(ways: [Resending], at: Int, corrects: Int) -> Text {
   nudge = 1.0 + F64.epsilon()
   var rate = 0.01, distance = 50.0, sent = on_line([10.0] + times)
   if ways.has(:other_rate) { rate *= nudge }
@@ -784,7 +798,7 @@ fn resent_body(ways: [Resending], at: Int) -> Text {
   if ways.has(:reordered) { sent = sent[at..] + sent[..at] }
 
   body = json.object().put("pumping_rate_m3_s", rate).put("distance_m", distance)
-  text = body.put("readings", sent).finish()
+  text = body.put("readings", sent).int("corrects", corrects).finish()
   if not ways.has(:respelled) { return text }
   text.replace(":0}", ":-0.0}").replace(":50,", ":5.0e1,").replace(":0.01,", ": 0.0100,")
 }
@@ -797,12 +811,14 @@ test "an upload withdraws the adoption exactly when it differs from the current 
   with_team(Team { ann, bo, well, .. } => {
     // Each way is tried alone, and then two that are drawn are tried together.
     for ways in Resending.all.map(way => copy [way][..]) + [copy drawn[..]] {
-      number = ann.post("{well}/uploads", resent_body([], 1)).int_at("current_upload")
+      original = resent_body([], 1, corrects: ann.get(well).int_at("current_upload"))
+      number = ann.post("{well}/uploads", original).int_at("current_upload")
       adopted = adopt(ann, well, try_fit(bo, well, 5, 8, upload: number).int_at("id"))
       before = ["{well}/uploads", "{well}/fits"].map(path => bo.get(path).body)
 
       sender = if ways.has(:by_colleague) { bo } else { ann }
-      reply = sender.post("{well}/uploads", resent_body(ways, 1 + Int(position) % 6))
+      reply =
+        sender.post("{well}/uploads", resent_body(ways, 1 + Int(position) % 6, corrects: number))
       if ways.all(way => way is :reordered | :respelled | :by_colleague) {
         expect reply.status() == 200 and reply.body == adopted.body
         expect ["{well}/uploads", "{well}/fits"].map(path => bo.get(path).body) == before
@@ -822,7 +838,7 @@ test "an adoption that races a correction never survives it" {
     adopter = each(0, 1)
     statuses = tasks.map_index(2, i => {
       if i == adopter { return adopt(ann, well, fit_id).status() }
-      bo.post("{well}/uploads", upload_body(slope: 0.6)).status()
+      bo.post("{well}/uploads", upload_body(slope: 0.6, corrects: 1)).status()
     })
 
     expect statuses[1 - adopter] == 201 and statuses[adopter] is 200 | 409
@@ -833,7 +849,7 @@ test "an adoption that races a correction never survives it" {
 test "the database itself refuses an adopted fit from an earlier upload, or a reason for nothing" {
   with_team(Team { bo, well, .. } => {
     fit_id = try_fit(bo, well, 4).int_at("id")
-    _ = bo.post("{well}/uploads", upload_body(slope: 0.6))
+    _ = bo.post("{well}/uploads", upload_body(slope: 0.6, corrects: 1))
     with db.Pool = db.new_pool(), db.Db = test_db.of_scene() {
       expect db.execute("update well set adopted_fit_id = {fit_id}") fails error.Error {
         cause: :foreign_key(_),
@@ -898,7 +914,7 @@ test "a reason outlasts a repeated upload but not a correction, and other refusa
       == reason
     expect ann.patch(well, `{"aquifer":"Chalk"}`).text_at("adoption_reason") == reason
 
-    corrected = send_readings(bo, well, readings_at(day_times, [0.333] + barrier[1..]))
+    corrected = send_readings(bo, well, readings_at(day_times, [0.333] + barrier[1..]), corrects: 1)
     expect corrected.json_at("adopted_fit_id") == "null"
     expect corrected.json_at("adoption_reason") == "null"
     expect adopt(ann, well, fit_id).text_at("code") == "outdated_upload"
@@ -981,8 +997,8 @@ test "a well keeps the last adoption that was replaced or withdrawn, and doesn't
     _ = adopt(ann, well, y, "Late data")
     expect send_readings(bo, well, readings_at(day_times, clean)).status() == 200
     expect previous_adoptions() == ["{x}"]
-    for drawdowns in [barrier, river] {
-      corrected = send_readings(bo, well, readings_at(day_times, drawdowns))
+    for i, drawdowns in [barrier, river] {
+      corrected = send_readings(bo, well, readings_at(day_times, drawdowns), corrects: i + 1)
       expect corrected.status() == 201 and not corrected.contains("Late data")
       expect previous_adoptions() == ["{y} Late data"]
     }
@@ -1133,7 +1149,7 @@ test "restoring that races an adoption or a correction ends as if they had taken
     replies = tasks.map_index(2, i => {
       if i == restorer { return restore(ann, well) }
       if is_correction {
-        return send_readings(bo, well, readings_at(day_times, barrier))
+        return send_readings(bo, well, readings_at(day_times, barrier), corrects: 1)
       }
 
       adopt(cat, well, y)
@@ -1159,8 +1175,8 @@ test "restoring never adopts a fit whose upload has been corrected" {
     if each(true, false) { _ = ann.delete("{well}/adoption") }
 
     // Going back to the first upload's readings is a correction too.
-    for drawdowns in [barrier, clean] {
-      corrected = send_readings(bo, well, readings_at(day_times, drawdowns))
+    for i, drawdowns in [barrier, clean] {
+      corrected = send_readings(bo, well, readings_at(day_times, drawdowns), corrects: i + 1)
       expect is_conflict(restore(ann, well), "outdated_upload")
       expect bo.get(well).body == corrected.body
     }
@@ -1258,6 +1274,15 @@ test "a correction of an earlier upload doesn't undo a colleague's" {
       expect is_upload_conflict(send_readings(cat, well, mended([by_cat]), corrects: corrects), 2)
       repeated = send_readings(bo, well, mended([by_bo]), corrects: corrects)
       expect repeated.status() == 200 and repeated.body == adopted.body
+    }
+
+    // The access test can't make a correction work twice, so this tries an outsider's. It also asks
+    // by way of a project that they do belong to.
+    (dee, project) = (sign_up("dee"), well.cut_text("/wells/").0)
+    for path in [well, well.replace(project, add_project(dee))] {
+      for number in [1, 2] {
+        expect send_readings(dee, path, mended([by_cat]), corrects: number).status() == 404
+      }
     }
 
     expect ann.get("{well}/uploads").int_at("items.size") == 2 and previous_adoptions() == ["{x}"]
@@ -1789,7 +1814,7 @@ test "the database itself refuses to change or remove an upload, a fit, its qual
   with_team(Team { bo, project, well, .. } => {
     // Nothing refers to the first upload, and only its quality to the second fit, so no foreign key
     // gets in the rules' way.
-    _ = bo.post("{well}/uploads", upload_body(slope: 0.6))
+    _ = bo.post("{well}/uploads", upload_body(slope: 0.6, corrects: 1))
     _ = comment(bo, "{project}/fits/{try_fit(bo, well, 4, upload: 2).int_at("id")}", "Good")
     _ = try_fit(bo, well, 5, upload: 2)
 
@@ -1898,7 +1923,10 @@ fn add_varied_fits(team: Team) -> List<Map<Text, Text>> {
   well = add_well(team.bo, team.project, "P90")
   _ = team.bo.post("{well}/uploads", upload_body(slope: 0.7))
   _ = try_fit(team.bo, well, 5)
-  _ = team.bo.post("{well}/uploads", upload_body(times + [9000.5]).replace(":50,", ":9e5,"))
+  _ = team.bo.post(
+    "{well}/uploads",
+    upload_body(times + [9000.5], corrects: 1).replace(":50,", ":9e5,"),
+  )
   _ = try_fit(team.bo, well, 6, 8, upload: 2)
   fits_in(team.ann.get("/fits"))
 }
@@ -2031,7 +2059,7 @@ test "a well's fits follow its new aquifer and name, and nothing else changes" {
   with_team(team => {
     (ann, well) = (team.ann, add_theis_well(team, "A", drawdowns_a, "Chalk "))
     _ = try_fit(ann, well, 7, 10)
-    _ = send_readings(ann, well, theis_readings(drawdowns_a), 31.0)
+    _ = send_readings(ann, well, theis_readings(drawdowns_a), 31.0, corrects: 1)
     _ = adopt(ann, well, try_fit(ann, well, 7, 10, upload: 2).int_at("id"))
     paths = [well, "{well}/uploads", "{well}/fits", "{team.project}/wells", team.well]
     before = paths.map(path => ann.get(path).body)
@@ -2082,7 +2110,7 @@ test "edits that race each other and an upload lose nothing, and a name goes to 
       0 => ann.patch(well, `{"name":"P1"}`).status()
       1 => ann.patch(other, `{"name":"P1"}`).status()
       2 => ann.patch(well, `{"aquifer":"Chalk"}`).status()
-      else => bo.post("{well}/uploads", upload_body(slope: 0.6)).status()
+      else => bo.post("{well}/uploads", upload_body(slope: 0.6, corrects: 1)).status()
     })
 
     expect statuses[..2].sorted() == [200, 409] and statuses[2..] == [200, 201]
@@ -2187,7 +2215,8 @@ test "a measurement may be at either end of its range, and no further" {
     ones = `{"pumping_rate_m3_s":1,"distance_m":1,"readings":[{"elapsed_s":1,"drawdown_m":1}]}`
     for (field, end, beyond) in ends {
       for (value, status) in [(end, 201), (beyond, 400)] {
-        body = ones.replace("{field}\":1", "{field}\":{value}")
+        measured = ones.replace("{field}\":1", "{field}\":{value}")
+        body = "\{\"corrects\":{bo.get(well).int_at("current_upload")},{measured[1..]}"
         expect bo.post("{well}/uploads", body).status() == status
       }
     }
@@ -2238,13 +2267,15 @@ test "a project can have 10,000 wells" {
 test "a well can have 100 uploads, and a refused or repeated one leaves the adoption" {
   with_team(Team { ann, bo, project, well } => {
     for number in 2..=100 {
-      expect bo.post("{well}/uploads", upload_body(slope: F64(number))).int_at("current_upload")
+      expect bo.post("{well}/uploads", upload_body(slope: F64(number), corrects: number - 1))
+          .int_at("current_upload")
         == number
     }
 
     fit_id = try_fit(bo, well, 4, upload: 100).int_at("id")
     _ = adopt(ann, well, fit_id)
-    expect is_over_quota(bo.post("{well}/uploads", upload_body()), "100 uploads")
+    expect is_over_quota(bo.post("{well}/uploads", upload_body(corrects: 100)), "100 uploads")
+    expect is_upload_conflict(bo.post("{well}/uploads", upload_body(corrects: 99)), 100)
     expect bo.post("{well}/uploads", upload_body(slope: 100.0)).status() == 200
     expect bo.get(well).int_at("adopted_fit_id") == fit_id and previous_adoptions().is_empty()
     expect bo.post("{add_well(bo, project, "P90")}/uploads", upload_body()).status() == 201
@@ -2327,7 +2358,7 @@ test "all of a team's work is as they left it, the day after a power failure" {
   with_team(Team { ann, bo, project, well } => {
     earlier = "{project}/fits/{try_fit(bo, well, 4).int_at("id")}"
     _ = comment(ann, earlier, "The logger drifted.")
-    _ = bo.post("{well}/uploads", upload_body(slope: 0.6))
+    _ = bo.post("{well}/uploads", upload_body(slope: 0.6, corrects: 1))
     fit_id = try_fit(bo, well, 4, upload: 2).int_at("id")
     _ = adopt(ann, well, fit_id)
     saved = "/searches/{save_search(bo, "Adopted", "is_adopted", "well").int_at("id")}"
@@ -2373,9 +2404,12 @@ type Bore = p30 | p90
 type Seat = analyst | lead | outsider
 type Reason = drift | boundary
 
+// Which upload a correction says that it was made from.
+type Named = current | first | next | nothing
+
 type Step =
-  | upload(Person, Bore)
-  | repeat_upload(Person, Bore)
+  | upload(Person, Bore, Named)
+  | repeat_upload(Person, Bore, Named)
   | fit(Person, Bore, is_early: Bool, is_outdated: Bool, is_short: Bool)
   | adopt(Person, Bore, age: u8, reason: Reason?)
   | withdraw(Person, Bore)
@@ -2403,6 +2437,15 @@ fn slope_for(bore: Bore, upload: Int) -> F64 { 0.5 * F64(upload) + 0.1 * F64(Int
 
 fn ModelWell.present(self) -> (Int, Reason?)? { @adopted.map(((id, _, reason)) => (id, reason)) }
 
+fn ModelWell.number(self, named: Named) -> Int? {
+  match named {
+    :current => if @uploads == 0 { none } else { @uploads }
+    :first => 1
+    :next => @uploads + 1
+    :nothing => none
+  }
+}
+
 fn ModelWell.end_adoption(edit self) {
   @previous = @present() else @previous
   @adopted = none
@@ -2421,19 +2464,22 @@ fn Model.refusal(self, who: Person, needs_lead: Bool = false) -> Int? {
 // Takes the step on the server and in the model, and compares the statuses.
 fn Model.take_step(edit self, team: Team, step: Step) {
   match step {
-    :upload(who, bore) => {
-      expected = @refusal(who) else 201
+    :upload(who, bore, named) => {
+      refusal = @refusal(who)
       edit well = @wells[Int(bore)]
-      body = upload_body(model_times, slope_for(bore, well.uploads + 1))
-      expect team.client(who).post("{well.path}/uploads", body).status() == expected
+      expected = refusal else if well.number(named) == well.number(:current) { 201 } else { 409 }
+      body = upload_body(model_times, slope_for(bore, well.uploads + 1), well.number(named))
+      reply = team.client(who).post("{well.path}/uploads", body)
+      expect reply.status() == expected
+      if expected == 409 { expect is_upload_conflict(reply, well.uploads) }
       if expected == 201 {
         well.uploads += 1
         well.end_adoption()
       }
     }
-    :repeat_upload(who, bore) => {
+    :repeat_upload(who, bore, named) => {
       well = @wells[Int(bore)]
-      body = upload_body(model_times.reversed(), slope_for(bore, well.uploads))
+      body = upload_body(model_times.reversed(), slope_for(bore, well.uploads), well.number(named))
       expect team.client(who).post("{well.path}/uploads", body).status() == (@refusal(who) else 200)
     }
     :fit(who, bore, is_early, is_outdated, is_short) => {
@@ -2547,7 +2593,7 @@ test "uploads, fits and adoptions agree with a plain model" (steps: Steps) {
 
     // Each well starts with an adopted fit and a reason, so that even a short run has them to lose.
     for bore in Bore.all {
-      model.take_step(team, :upload(:ann, bore))
+      model.take_step(team, :upload(:ann, bore, :current))
       model.take_step(
         team,
         :fit(:bo, bore, is_early: false, is_outdated: false, is_short: bore is :p90),

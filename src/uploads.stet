@@ -31,13 +31,22 @@ data NewUpload is Json {
   corrects: Int?,
 }
 
-type Outcome = saved(Well) | unchanged(Well)
+data Conflict {
+  error: Literal = "corrects isn't the well's current upload",
+  code: Literal = "upload_conflict",
+  current_upload: Int?,
+}
+
+Conflict is Json { writes_null = true }
+
+type Outcome = saved(Well) | unchanged(Well) | refused(Conflict)
 
 Outcome is Reply {
   fn respond(take self) -> http.Response {
     match take self {
       :saved(well) => Created(well).respond()
       :unchanged(well) => http.json(200, json.encode(well))
+      :refused(conflict) => http.json(409, json.encode(conflict))
     }
   }
 }
@@ -56,18 +65,26 @@ fn add_upload(member: Member, edit tx: Tx, well_id: Int, new: NewUpload) -> Outc
   next = Target { well_id, upload: (current else 0) + 1, replaced: current, corrects: new.corrects }
   well_state.change(edit tx, member, next, (locked, target, by) => {
     save_unless_repeated(edit locked, target, sent, by.name)
-  })
+  }) catch Conflict(conflict) {
+    return :refused(conflict)
+  }
 
   well = wells.find_well(member, edit tx, well_id)
   if well.current_upload == current { :unchanged(well) } else { :saved(well) }
 }
 
 fn save_unless_repeated(edit locked: Locked, target: Target, sent: Measurements, analyst: Str) {
-  // A repeat changes nothing. Anything else is saved as it was sent, and withdraws the adoption.
+  // A repeat changes nothing, whichever upload it names. Anything else is refused unless it names
+  // the current one. Then it's saved as it was sent, and withdraws the adoption.
   claim if (old locked).replaced is some(replaced) and replaced.measurements() == sent {
-    identical(locked, old locked)
+    succeeds and identical(locked, old locked)
+  } else if target.corrects != (old locked).well.current_upload {
+    fails Conflict(conflict)
+      and conflict.current_upload == (old locked).well.current_upload
+      and identical(locked, old locked)
   } else {
-    locked.upload is some(upload)
+    succeeds
+      and locked.upload is some(upload)
       and identical(upload.measurements(), sent)
       and locked.well.adopted_fit_id is none
   }
@@ -82,6 +99,7 @@ fn save_unless_repeated(edit locked: Locked, target: Target, sent: Measurements,
   }
 
   if locked.replaced is some(replaced) and replaced.measurements() == sent { return }
+  if target.corrects != current { fail Conflict { current_upload: current } }
 
   locked.upload = Upload {
     pumping_rate_m3_s: sent.pumping_rate_m3_s,

@@ -142,6 +142,8 @@ def largest_upload(token, well):
     random.Random(1).shuffle(upload["readings"])
     expect(201, token, "POST", f"{well}/uploads", upload)
     expect(200, token, "POST", f"{well}/uploads", {**upload, "readings": in_order})
+    refused = expect(409, token, "POST", f"{well}/uploads", {**upload, "readings": in_order[:-1]})
+    assert (refused["code"], refused["current_upload"]) == ("upload_conflict", 1)
     stored = expect(200, token, "GET", f"{well}/uploads/1")["readings"]
     assert stored == [{"number": i + 1, **reading} for i, reading in enumerate(in_order)]
 
@@ -165,6 +167,7 @@ def hardest_rejections(token, well):
     def send(points):
         readings = [{"elapsed_s": t, "drawdown_m": drawdown} for t, drawdown in points]
         upload = {"pumping_rate_m3_s": RATE, "distance_m": DISTANCE, "readings": readings}
+        upload["corrects"] = expect(200, token, "GET", well)["current_upload"]
         return expect(201, token, "POST", f"{well}/uploads", upload)["current_upload"], readings
 
     def named_for(upload, last):
@@ -207,7 +210,7 @@ def boundaries(token, well):
             readings.append({"elapsed_s": t, "drawdown_m": 0.5 * cycles + rng.gauss(0, noise_m)})
 
         upload = {"pumping_rate_m3_s": RATE, "distance_m": DISTANCE, "readings": readings}
-        expect(201, token, "POST", f"{well}/uploads", upload)
+        expect(201, token, "POST", f"{well}/uploads", {**upload, "corrects": number - 1 or None})
         for first in range(4, 15):
             if fit := try_and_save(token, well, number, readings, first, rng.randint(first + 2, 16)):
                 seen.update(fit["quality"]["warnings"] or ["none"])
@@ -217,11 +220,20 @@ def boundaries(token, well):
 def busy_well(token, well):
     workers, rounds = 6, 10
 
+    def correct(upload, seen, copy):
+        """Sends the upload again after each conflict, and returns the number that it gets."""
+        status, reply = call(token, "POST", f"{well}/uploads", {**upload, "corrects": seen}, copy)
+        if status == 201:
+            assert reply["current_upload"] == (seen or 0) + 1, (seen, reply)
+            return reply["current_upload"]
+        assert (status, reply["code"]) == (409, "upload_conflict"), (status, reply)
+        assert reply["current_upload"] > (seen or 0), (seen, reply)
+        return correct(upload, reply["current_upload"], copy)
+
     def work(worker):
-        copy = worker % 2
+        copy, number = worker % 2, None
         for turn in range(rounds):
-            upload = noisy_upload(20, 300 + worker * rounds + turn)
-            number = expect(201, token, "POST", f"{well}/uploads", upload, copy)["current_upload"]
+            number = correct(noisy_upload(20, 300 + worker * rounds + turn), number, copy)
             status, reply = call(token, "POST", f"{well}/fits", window(number, 4, 20), copy)
             if status == 201:
                 status, reply = call(token, "PUT", f"{well}/adoption", {"fit_id": reply["id"]}, copy)
