@@ -643,6 +643,58 @@ test "a trial takes a member, an upload that exists, and just its two parameters
   })
 }
 
+// ## Readings that go on after the pump stops
+
+const recovery_times: List<F64> = [
+  86_460.0, 86_700.0, 87_300.0, 90_000.0, 93_600.0, 100_800.0, 115_200.0, 172_800.0,
+]
+
+const recovery: List<F64> = [1.146, 0.9, 0.726, 0.512, 0.408, 0.309, 0.22, 0.11]
+
+// Returns the window that's named in place of this one, having tried both and saved it.
+fn named_for(team: Team, sent: [Reading], first: Int, last: Int) -> (Int, Int) {
+  well = add_well(team.bo, team.project, "{sent.size} readings from {first} to {last}")
+  expect send_readings(team.bo, well, sent).status() == 201
+  rejected = try_fit(team.bo, well, first, last)
+  expect rejected.status() == 422 and rejected.text_at("code") == "too_early"
+  expect team.bo.get(trial_path(well, first, last)).body == rejected.body
+
+  (start, end) =
+    (rejected.int_at("earliest_kept.number"), rejected.int_at("earliest_kept.last_reading"))
+  expect is_close(try_fit(team.bo, well, start, end), "line.transmissivity_m2_s", 0.005, 0.01)
+  (start, end)
+}
+
+test "a rejection names a window that ends before a day of recovery" {
+  with_team(Team { bo, project, .. } => {
+    well = add_well(bo, project, "C")
+    _ = send_readings(bo, well, readings_at(day_times + recovery_times, clean + recovery))
+    rejected = try_fit(bo, well, 1, 5)
+    expect rejected.status() == 422 and rejected.text_at("code") == "too_early"
+    expect rejected.json_at("earliest_kept") != "null"
+    expect rejected.int_at("earliest_kept.number") == 4
+    expect rejected.int_at("earliest_kept.elapsed_s") == 600
+    expect rejected.int_at("earliest_kept.last_reading") == 12
+    expect rounds_to(rejected, "earliest_kept.u", 0.00674, place: 1e-5)
+    expect bo.get(trial_path(well, 1, 5)).body == rejected.body
+    expect rounds_to(try_fit(bo, well, 4, 12), "line.transmissivity_m2_s", 0.005006, place: 1e-6)
+  })
+}
+
+test "a rejection tries the window's end, the latest greatest drawdown, and the upload's end" {
+  with_team(team => {
+    recovering = readings_at(day_times + recovery_times, clean + recovery)
+    expect named_for(team, recovering, 1, 8) == (4, 8)
+    expect named_for(team, recovering[..15], 1, 5) == (4, 12)
+
+    tied = recovering + [Reading { elapsed_s: 86_430.0, drawdown_m: 1.478 }]
+    expect named_for(team, tied, 1, 5) == (4, 13)
+
+    // This spike is the greatest drawdown, and comes before the window.
+    expect named_for(team, mended([(1, 2.0)]), 3, 5) == (4, 12)
+  })
+}
+
 // ## Quality
 
 // Saves D's 9 to 12, C's 4 to 12, C's 4 to 6 and E's 4 to 12, and returns the replies.
