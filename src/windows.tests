@@ -84,7 +84,10 @@ fn is_saved(measured: Measurements, chosen: Window) -> Bool {
 // Sends every window in turn, as a patient analyst would.
 fn first_that_works(measured: Measurements, rejected: Window, trial: Line) -> Window? {
   all = measured.series.readings
-  for last in [rejected.last_reading, all.size] {
+  peak = all.find_last_where(reading => all.all(other => other.drawdown_m <= reading.drawdown_m))
+    else panic("there are readings")
+
+  for last in [rejected.last_reading, peak + 1, all.size] {
     for first in rejected.first_reading..=last {
       is_late_enough = all[first - 1].elapsed_s >= 56.25 * trial.t0_s
       if is_late_enough and is_saved(measured, window(first, last)) { return window(first, last) }
@@ -105,13 +108,65 @@ test "a rejection names the first window that works" (t0: u8, boundary: i8, nois
       + F64(noise[elapsed.find(t) else panic("no such time")]) * noise_m
   })
 
-  for first in 1..=12 {
-    for last in first + 2..=14 {
-      _ = fit(measured, window(first, last)) catch refusal {
-        if refusal is :too_early(early) {
-          expect early.earliest_kept == first_that_works(measured, window(first, last), early.trial)
-        }
-      }
+  expect_first_that_works(measured)
+}
+
+// A logger's steps make ties for the greatest drawdown, and a spike can put it anywhere.
+test "a rejection names the first window that works, wherever the drawdown peaks" (
+  t0: u8,
+  stop: u8,
+  spike: u8,
+) {
+  elapsed = List.filled_by(14, i => 30.0 * F64(1.8).powi(i))
+  (stop_s, step_m) = (elapsed[7 + Int(stop) % 7] * each(1.0, 1.79), each(0.001, 0.3))
+  expect_first_that_works(measured_at(elapsed, t => {
+    if elapsed.get(Int(spike) % 28) == t { return 5.0 }
+    (pumped_until(stop_s, t, F64(t0) / 10.0 + 1.1) / step_m).round() * step_m
+  }))
+}
+
+// This knows nothing of which ends are tried.
+test "a recovery doesn't change the window that's named for an earlier one" (t0: u8, count: u8) {
+  pumping = List.filled_by(12, i => 30.0 * F64(2).powi(i))
+  (stop_s, interval_s) = (pumping[11], each(1.0, 60.0, 7200.0))
+  recovery = List.filled_by(1 + Int(count) % 12, i => stop_s + interval_s * F64(i + 1))
+  [without, recovering] = [pumping, pumping + recovery].map(elapsed => {
+    measured_at(elapsed, t => pumped_until(stop_s, t, F64(t0) + 1.1))
+  }) else panic("there are two uploads")
+
+  for chosen in windows_among(12) {
+    if rejection_of(without, chosen)?.earliest_kept is some(named) {
+      expect rejection_of(recovering, chosen)?.earliest_kept == named
+    }
+  }
+}
+
+// Stopping the pump is like starting another that puts the same flow back.
+fn pumped_until(stop_s: F64, t: F64, t0: F64) -> F64 {
+  (1.0 + t / t0).log10() - (1.0 + max(t - stop_s, 0.0) / t0).log10()
+}
+
+fn windows_among(count: Int) -> List<Window> {
+  var all = List<Window>()
+  for first in 1..=count {
+    for last in first + 2..=count { all.push(window(first, last)) }
+  }
+
+  all
+}
+
+fn rejection_of(measured: Measurements, chosen: Window) -> TooEarly? {
+  _ = fit(measured, chosen) catch refusal {
+    if refusal is :too_early(early) { return early }
+  }
+
+  none
+}
+
+fn expect_first_that_works(measured: Measurements) {
+  for chosen in windows_among(measured.series.readings.size) {
+    if rejection_of(measured, chosen) is some(early) {
+      expect early.earliest_kept == first_that_works(measured, chosen, early.trial)
     }
   }
 }
