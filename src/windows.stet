@@ -37,12 +37,14 @@ pub fn fit(measured: Measurements, window: Window) -> Line {
   }
 
   // The window that's named isn't refused in turn. It starts no sooner than this one, at a point
-  // that's late enough for the trial line, and ends where this one or the upload does.
+  // that's late enough for the trial line, and ends where this one does, at the greatest drawdown,
+  // or where the upload does.
   claim if fails Refusal.too_early(early) and early.earliest_kept is some(named) {
     is_accepted(measured, named)
       and named.first_reading >= window.first_reading
       and is_late(measured, named.first_reading, early.trial)
       and (named.last_reading == window.last_reading
+        or is_peak(measured, named.last_reading)
         or named.last_reading == measured.series.readings.size)
   }
 
@@ -61,12 +63,38 @@ pub fn fit(measured: Measurements, window: Window) -> Line {
   trial = trial_line(measured, window) else fail Refusal.no_line
   if holds_throughout(measured, window, trial) { return trial }
 
-  var earliest_kept = earliest_within(measured, window, trial)
-  if earliest_kept is none and last < all.size {
-    earliest_kept = earliest_within(measured, Window { ..window, last_reading: all.size }, trial)
+  fail Refusal.too_early(TooEarly { trial, earliest_kept: replacement(measured, window, trial) })
+}
+
+// The greatest drawdown is usually where the pump stopped, so that end leaves out any recovery. It
+// may also be a spike, and come before the rejected window.
+fn replacement(measured: Measurements, rejected: Window, trial: Line) -> Window? {
+  all = measured.series.readings
+  ends = [rejected.last_reading, peak_reading(measured), all.size]
+  for i, last_reading in ends {
+    if last_reading - rejected.first_reading + 1 < min_readings { continue }
+    if ends[..i].has(last_reading) { continue }
+    if earliest_within(measured, Window { ..rejected, last_reading }, trial) is some(found) {
+      return found
+    }
   }
 
-  fail Refusal.too_early(TooEarly { trial, earliest_kept })
+  none
+}
+
+// Returns the number of the latest reading that has the greatest drawdown.
+fn peak_reading(measured: Measurements) -> Int {
+  require not measured.series.readings.is_empty()
+
+  claim is_peak(measured, result)
+
+  all = measured.series.readings
+  var peak = 0
+  for i, reading in all {
+    if reading.drawdown_m >= all[peak].drawdown_m { peak = i }
+  }
+
+  peak + 1
 }
 
 // Returns the longest window that ends where `outer` does, starts late enough for `trial`, and
@@ -171,6 +199,14 @@ pub spec fn is_largest_u(measured: Measurements, window: Window, line: Line, u: 
     and every i in window.first_reading - 1..window.last_reading {
       u_of(r, line, all[i].elapsed_s) <= u
     }
+}
+
+// No reading has a greater drawdown than this one, and no later one has as much.
+spec fn is_peak(measured: Measurements, number: Int) -> Bool {
+  all = measured.series.readings
+  peak = all.get(number - 1) else return false
+  (every i in 0..number { all[i].drawdown_m <= peak.drawdown_m })
+    and every i in number..all.size { all[i].drawdown_m < peak.drawdown_m }
 }
 
 spec fn has_both_ends(measured: Measurements, window: Window) -> Bool {

@@ -191,6 +191,19 @@ def hardest_rejections(token, well):
     upload, _ = send((t, math.log10(min(t, 50))) for t in range(1, count + 1))
     assert named_for(upload, 3) is None
 
+    # The pump stops after 80,000 readings, and the rest are its recovery.
+    stop = 80_000
+    upload, readings = send(
+        (t, math.log10((1 + t / 10) / (1 + max(t - stop, 0) / 10))) for t in range(1, count + 1)
+    )
+    first, end = named_for(upload, 100)
+    assert end == stop
+    assert reference(readings[first - 1 : stop])[2][0] <= 0.01 < reference(readings[first - 2 : stop])[2][0]
+
+    # This never straightens and then drops, so all three ends are tried, each on nearly every reading.
+    upload, _ = send((t, math.log10(t) + min(t, 2 * count - 2 - t) / 1000) for t in range(1, count + 1))
+    assert named_for(upload, count - 2) is None
+
     # These times are so close that rounding spoils the line from most of them. The last ten are
     # far enough apart, so some window has to be named.
     crowded = [1e9 + n / 2**23 for n in range(count - 13)] + [1e9 + n / 100 for n in range(2, 12)]
