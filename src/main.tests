@@ -2275,6 +2275,63 @@ test "a measurement may be at either end of its range, and no further" {
   })
 }
 
+fn send_rate(analyst: TestClient, well: Str, rate: F64, corrects: Int? = none) -> Reply {
+  body = json.object().put("pumping_rate_m3_s", rate).put("distance_m", 30.0)
+  analyst.post(
+    "{well}/uploads",
+    body.put("readings", mended([])).put("corrects", corrects).finish(),
+  )
+}
+
+fn is_wrong_unit(reply: Reply) -> Bool {
+  reply.status() == 400
+    and reply.text_at("field") == "pumping_rate_m3_s"
+    and reply.text_at("error").contains("cubic metres a second, not litres")
+}
+
+test "a rate in litres a second is refused, and is told its unit" {
+  with_team(Team { bo, project, .. } => {
+    well = add_well(bo, project, "P90")
+    for rate in [10.0, 1.001, 1.0 + F64.epsilon(), 5000.0] {
+      expect is_wrong_unit(send_rate(bo, well, rate))
+      expect is_wrong_unit(send_rate(bo, well, rate, corrects: 7))
+    }
+
+    expect send_rate(bo, well, 1.0).status() == 201
+    expect is_wrong_unit(send_rate(bo, well, 10.0, corrects: 1))
+    expect bo.get("{well}/uploads").int_at("items.size") == 1
+  })
+}
+
+test "an old upload with a rate over 1 is still shown, tried, fitted, adopted and corrected" {
+  before = database.Migrations.steps[..33]  // The last is add_previous_adoption.
+  old_rows: List<Sql> = [
+    old_team,
+    "insert into well (project, name, aquifer) values ('tenant:1', 'C', 'Sand')",
+    """
+      insert into upload (project, well_id, number, series, pumping_rate_m3_s, distance_m,
+        reading_count, uploaded_by)
+      values ('tenant:1', 1, 1, {stored_series(clean)}, 10, 30, 12, 'ann')
+      """,
+    "update well set current_upload = 1",
+  ]
+
+  test_db.run(main, before, inserts: old_rows, () => {
+    (ann, well) = (sign_up("ann"), "{old_project}/wells/1")
+    expect ann.get("{well}/uploads").int_at("items.0.pumping_rate_m3_s") == 10
+    expect ann.get("{well}/uploads/1").int_at("pumping_rate_m3_s") == 10
+    saved = try_fit(ann, well, 4, 12)
+    for reply in [saved, ann.get(trial_path(well, 4, 12))] {
+      expect rounds_to(reply, "line.transmissivity_m2_s", 5.006)
+    }
+
+    expect_adoption(adopt(ann, well, saved.int_at("id")), saved.int_at("id"), none)
+    expect is_wrong_unit(send_rate(ann, well, 10.0))
+    expect_adoption(ann.get(well), saved.int_at("id"), none)
+    expect send_rate(ann, well, 0.01, corrects: 1).status() == 201
+  })
+}
+
 // ## Quotas
 // Each of these leaves room for one more row, and then asks for two. A quota is counted apart for
 // each owner, so a neighbour still has room.
