@@ -196,6 +196,11 @@ fn keep_rules<E>(
     target.corrects == (old locked).well.current_upload
   }
 
+  // Its rate is at most 1 m³/s. One that was saved before there was that limit may have more.
+  claim if succeeds and (old locked).upload is none and locked.upload is some(upload) {
+    upload.pumping_rate_m3_s <= 1.0
+  }
+
   // A new upload shows how many readings it has.
   claim if succeeds and (old locked).upload is none and locked.upload is some(upload) {
     upload.reading_count == upload.series.value.readings.size
