@@ -27,7 +27,7 @@ Restoring a previous adoption clashes with two of the rules below. I kept the ru
 - The pumping rate comes with each upload, so a wrong rate is corrected as a wrong reading is. A bore that's watched in two tests is entered as two wells.
 - Fits of an earlier upload stay, with their comments, and searches find them. They show `is_current: false`. Fitting or adopting on an earlier upload gets 409 `outdated_upload`.
 - An upload has 1 to 100,000 readings, and no two have the same time. A reading at time 0 is refused, since it has no place on a logarithmic scale.
-- Times are 0.001 to 1e10 s, drawdowns within 10 km of zero, distances 0.001 to 1e6 m, and pumping rates 1e-9 to 1,000 m³/s.
+- Times are 0.001 to 1e10 s, drawdowns within 10 km of zero, distances 0.001 to 1e6 m, and pumping rates 1e-9 to 1 m³/s. An upload that was saved with a greater rate stays, and is still shown, tried, fitted, adopted and corrected. But sending that rate again gets 400, even in a repeat of the current upload.
 - A window has `no_line` if its drawdown is level or falls, or if its slope, t0, T or S is outside 1e-100 to 1e100. A line with an implausible S is saved, since its T can still be of use.
 - Nothing is saved of a rejected window. In naming another, a start that passes only within rounding may be skipped.
 - A half of a window is too close in time to give a slope if all of its times have the same logarithm, as a 64-bit float.

@@ -2255,7 +2255,7 @@ test "a measurement may be at either end of its range, and no further" {
   with_team(Team { bo, well, .. } => {
     ends = [
       ("pumping_rate_m3_s", "1e-9", "0.9e-9"),
-      ("pumping_rate_m3_s", "1000", "1000.1"),
+      ("pumping_rate_m3_s", "1", "1.001"),
       ("distance_m", "0.001", "0.0009"),
       ("distance_m", "1e6", "1.1e6"),
       ("elapsed_s", "0.001", "0.0009"),

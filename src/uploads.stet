@@ -23,9 +23,14 @@ pub fn add_routes(edit router: http.Router<Text>) {
 // That's more than a day from a logger that reads every second.
 type Readings = List<Reading> where 1 <= it.size <= 100_000, "must have 1 to 100,000 readings"
 
+// A greater rate is almost surely in the wrong unit. Stored uploads keep the wider `PumpingRate`,
+// since some were saved before there was this limit.
+type NewRate = F64
+  where 1e-9 <= it <= 1.0, "must be 1e-9 to 1, and is in cubic metres a second, not litres"
+
 // `corrects` is the upload that this one was made from. A well's first has none.
 data NewUpload is Json {
-  pumping_rate_m3_s: PumpingRate,
+  pumping_rate_m3_s: NewRate,
   distance_m: Metres,
   readings: Readings,
   corrects: Int?,
@@ -54,16 +59,18 @@ Outcome is Reply {
 fn add_upload(member: Member, edit tx: Tx, well_id: Int, new: NewUpload) -> Outcome {
   series = Series.of(new.readings)
     else fail error.bad_request("two readings have the same elapsed time", code: "repeated_time")
-  sent = Measurements {
-    pumping_rate_m3_s: new.pumping_rate_m3_s,
-    distance_m: new.distance_m,
-    series,
-  }
 
   // The transaction is serializable, so it runs again if another upload takes this number first.
   current = wells.find_well(member, edit tx, well_id).current_upload
   next = Target { well_id, upload: (current else 0) + 1, replaced: current, corrects: new.corrects }
   well_state.change(edit tx, member, next, (locked, target, by) => {
+    // This is built here so that well_state's proof sees the rate's type.
+    sent = Measurements {
+      pumping_rate_m3_s: new.pumping_rate_m3_s,
+      distance_m: new.distance_m,
+      series,
+    }
+
     save_unless_repeated(edit locked, target, sent, by.name)
   }) catch Conflict(conflict) {
     return :refused(conflict)
