@@ -2074,24 +2074,51 @@ test "a saved search finds later fits, and is its owner's alone" {
   })
 }
 
-test "a well's fits and a saved search take only after and limit, and other lists take anything" {
+test "every list but a search takes only after and limit" {
   with_team(Team { ann, bo, project, well } => {
-    for first in [4, 5] { _ = try_fit(bo, well, first) }
-    saved = "/searches/{save_search(ann, "All", "").int_at("id")}"
-    for list in ["{well}/fits", "{saved}/fits"] {
-      after = ann.get("{list}?limit=1").text_at("next")
-      expect ann.get("{list}?limit=5&after={after}").int_at("items.size") == 1
-      for name in ["warning_count", "filter", "sort", "Limit"] {
-        refused = ann.get("{list}?limit=1&{name}=0")
-        expect refused.status() == 400 and refused.text_at("field") == name
+    // Each list gets two items.
+    _ = add_project(ann, "Dalem")
+    _ = add_well(bo, project, "P90")
+    _ = bo.post("{well}/uploads", upload_body(slope: 0.6, corrects: 1))
+    ids = [4, 5].map(first => try_fit(bo, well, first, upload: 2).int_at("id"))
+    searches = ["All", "Again"].map(name => save_search(ann, name, "").int_at("id"))
+    fit = "{project}/fits/{ids[0]}"
+    outsiders = ["dan", "eve"].map(name => {
+      outsider = sign_up(name)
+      _ = set_role(ann, project, name, "analyst")
+      _ = set_role(outsider, add_project(outsider, name), "ann", "analyst")
+      _ = comment(bo, fit, "Ask {name}")
+      outsider
+    })
+
+    for list in [
+      "/projects",
+      "/invitations",
+      "/searches",
+      "/searches/{searches[0]}/fits",
+      "{project}/members",
+      "{project}/invitations",
+      "{project}/wells",
+      "{well}/uploads",
+      "{well}/fits",
+      "{fit}/comments",
+    ] {
+      (all, first) = (ann.get(list), ann.get("{list}?limit=1"))
+      rest = ann.get("{list}?limit=5&after={first.text_at("next")}")
+      expect first.json_at("items") == "[{all.json_at("items.0")}]"
+      expect rest.json_at("items") == "[{all.json_at("items.1")}]"
+
+      for name in ["aquifer", "warning_count", "filter", "sort", "Limit"] {
+        for query in ["{name}=Sand", "limit=1&{name}=0"] {
+          refused = ann.get("{list}?{query}")
+          expect refused.status() == 400 and refused.text_at("field") == name
+        }
+      }
+
+      if list.starts_with(project) {
+        expect outsiders[1].get("{list}?aquifer=Sand").status() == 404
       }
     }
-
-    for list in ["/projects", "/searches", "{project}/wells", "{well}/uploads"] {
-      expect ann.get("{list}?aquifer=Chalk").body == ann.get(list).body
-    }
-
-    expect sign_up("cy").get("{well}/fits?aquifer=Sand").status() == 404
   })
 }
 
