@@ -10,3 +10,6 @@ limits src/main.stet
   only src/well_state may use src/access.well_tables
   only src/old_fits may use src/access.unassessed_fits, src/access.all_uploads, src/access.new_qualities
   nobody may use db.unchecked
+
+  // A list gets its page from fields.page, which refuses an unknown parameter.
+  only src/fields may use owned.Wanted.page

@@ -1,6 +1,7 @@
 // Inputs that several routes share.
 import error
 import url
+import server/db
 import server/http { Request }
 import server/owned
 
@@ -14,13 +15,21 @@ pub type Remark = Text
 // Reads a list's `after` and `limit` from the query string.
 pub type Paging = owned.Wanted<100>
 
-// The library would ignore a parameter such as ?aquifer=Sand, and every fit would seem to match it.
+// The library would ignore a parameter such as ?aquifer=Sand, and every row would seem to match it.
 pub fn allow_only(request: Request, known: [Str], message: error.Sentence) {
   for url.Param { name, .. } in url.parse_query(request.target().cut('?').1 else "") {
     if not known.has(name) { fail error.with_field(error.bad_request(message), name) }
   }
 }
 
-pub fn allow_only_paging(request: Request) {
-  allow_only(request, ["after", "limit"], "isn't one of after and limit")
+// Fails with 400 if the query has any parameter but the paging's and the list's `own`. No other
+// module may read a Paging (package.stet), so a list can't leave this check out.
+pub fn page(
+  request: Request,
+  paging: Paging,
+  own: [Str] = [],
+  message: error.Sentence = "isn't one of after and limit",
+) -> db.PageRequest {
+  allow_only(request, own + ["after", "limit"], message)
+  paging.page()
 }

@@ -68,9 +68,9 @@ fn list_fits(
   well_id: Int,
   paging: Paging,
 ) -> Page<FitView> {
-  fields.allow_only_paging(request)
+  wanted = fields.page(request, paging)
   well = wells.find_well(member, edit tx, well_id)
-  tx.page<FitView>(views_for(member).where("well_id = {well.id}"), "id desc", paging.page())
+  tx.page<FitView>(views_for(member).where("well_id = {well.id}"), "id desc", wanted)
 }
 
 pub fn find_fit(member: Member, edit tx: Tx, fit_id: Int) -> FitView {

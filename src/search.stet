@@ -37,12 +37,9 @@ fn search_fits(
   search: Search,
   paging: Paging,
 ) -> Page<FitView> {
-  fields.allow_only(
-    request,
-    ["filter", "sort", "after", "limit"],
-    "isn't one of filter, sort, after and limit",
-  )
-  query_for(caller, search).page_in<FitView>(edit tx, paging.page())
+  wanted =
+    fields.page(request, paging, ["filter", "sort"], "isn't one of filter, sort, after and limit")
+  query_for(caller, search).page_in<FitView>(edit tx, wanted)
 }
 
 // Fails with a 400 that says what's wrong with the search.
@@ -138,10 +135,10 @@ fn run_search(
   id: Int,
   paging: Paging,
 ) -> Page<FitView> {
-  fields.allow_only_paging(request)
+  wanted = fields.page(request, paging)
   saved = error.found(tx.find<Saved>(access.saved_searches(caller), id))
   query = query_for(caller, Search { filter: saved.filter, sort: saved.sort })
-  query.page_in<FitView>(edit tx, paging.page())
+  query.page_in<FitView>(edit tx, wanted)
 }
 
 fn delete_search(caller: SignedIn<Text>, edit tx: Tx, id: Int) {
