@@ -37,7 +37,7 @@ Restoring a previous adoption clashes with two of the rules below. I kept the ru
 - Adopting the adopted fit with another reason replaces the adoption, as does adding or dropping its reason. With the same reason, or again with none, it leaves the previous one alone, whoever does it. So does a withdrawal or a correction when nothing is adopted.
 - Restoring swaps the present adoption and the previous one, even if they have the same fit and reason. If nothing was adopted, no previous one is left.
 - A repeat under an `idempotency-key` gets the first reply, so it shows the adoption and the reason of that time.
-- A trial, and each list of fits, refuses an unknown parameter with a 400 that names it. Other lists ignore one.
+- A trial, and every list, refuses an unknown parameter with a 400 that names it. Someone outside the project still gets 404.
 - Fits are listed newest first, as are searches that have no sort. Comments are listed oldest first.
 - Ids may have gaps. Those of wells, fits, comments and saved searches are counted across all projects.
 - Projects and comments can't be edited or deleted, and a well can't be deleted.

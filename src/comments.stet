@@ -2,7 +2,7 @@
 import json { Json }
 import sql { Row }
 import server/db { Page, Tx }
-import server/http { Created }
+import server/http { Created, Request }
 import server/row
 import server/row_ids { Id }
 import server/verbs { Verbs }
@@ -26,7 +26,14 @@ fn add_comment(member: Member, edit tx: Tx, fit_id: Int, new: NewComment) -> Cre
     """)))
 }
 
-fn list_comments(member: Member, edit tx: Tx, fit_id: Int, paging: Paging) -> Page<Comment> {
+fn list_comments(
+  member: Member,
+  edit tx: Tx,
+  request: Request,
+  fit_id: Int,
+  paging: Paging,
+) -> Page<Comment> {
+  wanted = fields.page(request, paging)
   fit = fits.find_fit(member, edit tx, fit_id)
-  tx.page<Comment>(access.comments(member).where("fit_id = {fit.id}"), "id", paging.page())
+  tx.page<Comment>(access.comments(member).where("fit_id = {fit.id}"), "id", wanted)
 }

@@ -3,7 +3,7 @@ import error
 import json { Json }
 import sql { Row }
 import server/db { Page, Tx }
-import server/http { Created, Response, SignedIn }
+import server/http { Created, Request, Response, SignedIn }
 import server/row
 import server/row_ids { Id }
 import server/verbs { Verbs }
@@ -36,15 +36,20 @@ fn add_project(caller: SignedIn<Text>, edit tx: Tx, new: NewProject) -> Created<
   )
 }
 
-fn list_projects(caller: SignedIn<Text>, edit tx: Tx, paging: Paging) -> Page<Project> {
-  tx.page<Project>(access.projects_of(caller), "name, id", paging.page())
+fn list_projects(
+  caller: SignedIn<Text>,
+  edit tx: Tx,
+  request: Request,
+  paging: Paging,
+) -> Page<Project> {
+  tx.page<Project>(access.projects_of(caller), "name, id", fields.page(request, paging))
 }
 
 data Colleague is Json { name: Text, role: Role }
 Colleague is Row { name as "who" }
 
-fn list_members(member: Member, edit tx: Tx, paging: Paging) -> Page<Colleague> {
-  tx.page<Colleague>(access.memberships(member), "who", paging.page())
+fn list_members(member: Member, edit tx: Tx, request: Request, paging: Paging) -> Page<Colleague> {
+  tx.page<Colleague>(access.memberships(member), "who", fields.page(request, paging))
 }
 
 data NewRole is Json { role: Role }
@@ -90,10 +95,19 @@ fn end_invitations_from(sender: Str, member: Member, edit tx: Tx) {
 data Invitee is Json { name: Text, role: Role, invited_by: Text }
 Invitee is Row { name as "invitee" }
 
-fn list_invitees(member: Member, edit tx: Tx, paging: Paging) -> Page<Invitee> {
-  tx.page<Invitee>(access.invitations(member), "invitee", paging.page())
+fn list_invitees(member: Member, edit tx: Tx, request: Request, paging: Paging) -> Page<Invitee> {
+  tx.page<Invitee>(access.invitations(member), "invitee", fields.page(request, paging))
 }
 
-fn list_invitations(caller: SignedIn<Text>, edit tx: Tx, paging: Paging) -> Page<Received> {
-  tx.page<Received>(access.invitations_to(caller), "project_name, project", paging.page())
+fn list_invitations(
+  caller: SignedIn<Text>,
+  edit tx: Tx,
+  request: Request,
+  paging: Paging,
+) -> Page<Received> {
+  tx.page<Received>(
+    access.invitations_to(caller),
+    "project_name, project",
+    fields.page(request, paging),
+  )
 }

@@ -124,8 +124,13 @@ fn save_search(caller: SignedIn<Text>, edit tx: Tx, new: NewSearch) -> Created<S
   Created(added else fail error.conflict("you have a search of that name", code: "name_taken"))
 }
 
-fn list_searches(caller: SignedIn<Text>, edit tx: Tx, paging: Paging) -> Page<Saved> {
-  tx.page<Saved>(access.saved_searches(caller), "name", paging.page())
+fn list_searches(
+  caller: SignedIn<Text>,
+  edit tx: Tx,
+  request: Request,
+  paging: Paging,
+) -> Page<Saved> {
+  tx.page<Saved>(access.saved_searches(caller), "name", fields.page(request, paging))
 }
 
 fn run_search(

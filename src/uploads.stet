@@ -4,7 +4,7 @@ import format
 import json { Json }
 import sql { Row }
 import server/db { Page, Tx }
-import server/http { Created, Reply }
+import server/http { Created, Reply, Request }
 import server/verbs { Verbs }
 import ./access { Member }
 import ./fields { Paging }
@@ -129,13 +129,16 @@ data Summary is Json, Row {
   uploaded_at: Moment,
 }
 
-fn list_uploads(member: Member, edit tx: Tx, well_id: Int, paging: Paging) -> Page<Summary> {
+fn list_uploads(
+  member: Member,
+  edit tx: Tx,
+  request: Request,
+  well_id: Int,
+  paging: Paging,
+) -> Page<Summary> {
+  wanted = fields.page(request, paging)
   well = wells.find_well(member, edit tx, well_id)
-  tx.page<Summary>(
-    access.uploads(member).where("well_id = {well.id}"),
-    "number desc",
-    paging.page(),
-  )
+  tx.page<Summary>(access.uploads(member).where("well_id = {well.id}"), "number desc", wanted)
 }
 
 data Stored is Row { summary: Summary, series: json.AsText<Series> }

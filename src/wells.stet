@@ -3,7 +3,7 @@ import error
 import json { Json }
 import sql { Row }
 import server/db { Page, Tx }
-import server/http { Created }
+import server/http { Created, Request }
 import server/row_ids { Id }
 import server/verbs { Verbs }
 import ./access { Lead, Member, Wells }
@@ -54,8 +54,8 @@ fn edit_well(lead: Lead, edit tx: Tx, well_id: Int, changes: Changes) -> Well {
   error.found(edited)
 }
 
-fn list_wells(member: Member, edit tx: Tx, paging: Paging) -> Page<Well> {
-  tx.page<Well>(access.wells(member), "name", paging.page())
+fn list_wells(member: Member, edit tx: Tx, request: Request, paging: Paging) -> Page<Well> {
+  tx.page<Well>(access.wells(member), "name", fields.page(request, paging))
 }
 
 pub fn find_well(member: Member, edit tx: Tx, well_id: Int) -> Well {
