@@ -1,9 +1,7 @@
 # Notes
 
 ## Open questions
-Restoring a previous adoption clashes with two of the rules below. I kept the rules, so each of these is refused and changes nothing.
-- **Should an adoption come back once its upload has been corrected?** That would break rule 4, so it gets 409 `outdated_upload`. The lead can adopt a fit of the current upload.
-- **Should an adoption from before there were warnings come back, if its fit has a warning?** The ticket says that one which stands today can. But it has no reason, and restoring makes it a new adoption in the caller's name, which would break rule 9. So it gets 409 `reason_needed`, and the lead can adopt that fit with a reason.
+- **Should a repeat of the current upload get 200 if its rate is over 1 m³/s?** Only an upload from before that limit can have such a rate. A repeat should get 200, but such a rate should get 400. It gets the 400, which tells its sender about the unit. Nothing changes either way.
 
 ## Rules that must always hold
 1. A saved fit holds no point whose u exceeds 0.01 under that fit's own transmissivity and storativity.
@@ -27,7 +25,7 @@ Restoring a previous adoption clashes with two of the rules below. I kept the ru
 - The pumping rate comes with each upload, so a wrong rate is corrected as a wrong reading is. A bore that's watched in two tests is entered as two wells.
 - Fits of an earlier upload stay, with their comments, and searches find them. They show `is_current: false`. Fitting or adopting on an earlier upload gets 409 `outdated_upload`.
 - An upload has 1 to 100,000 readings, and no two have the same time. A reading at time 0 is refused, since it has no place on a logarithmic scale.
-- Times are 0.001 to 1e10 s, drawdowns within 10 km of zero, distances 0.001 to 1e6 m, and pumping rates 1e-9 to 1 m³/s. An upload that was saved with a greater rate stays, and is still shown, tried, fitted, adopted and corrected. But sending that rate again gets 400, even in a repeat of the current upload.
+- Times are 0.001 to 1e10 s, drawdowns within 10 km of zero, distances 0.001 to 1e6 m, and pumping rates 1e-9 to 1 m³/s. An upload that was saved with a greater rate stays, and is still shown, tried, fitted, adopted and corrected. Its correction has to have a rate within the limit.
 - A window has `no_line` if its drawdown is level or falls, or if its slope, t0, T or S is outside 1e-100 to 1e100. A line with an implausible S is saved, since its T can still be of use.
 - Nothing is saved of a rejected window. In naming another, a start that passes only within rounding may be skipped.
 - A half of a window is too close in time to give a slope if all of its times have the same logarithm, as a 64-bit float.
@@ -36,6 +34,7 @@ Restoring a previous adoption clashes with two of the rules below. I kept the ru
 - A well keeps one previous adoption: the last that was replaced or withdrawn, whether by a lead or by a correction. No reply shows it until it's restored. What ended before there was restoring isn't kept.
 - Adopting the adopted fit with another reason replaces the adoption, as does adding or dropping its reason. With the same reason, or again with none, it leaves the previous one alone, whoever does it. So does a withdrawal or a correction when nothing is adopted.
 - Restoring swaps the present adoption and the previous one, even if they have the same fit and reason. If nothing was adopted, no previous one is left.
+- Restoring keeps rules 4 and 9. An adoption whose upload has been corrected doesn't come back, and the lead can adopt a fit of the current upload. Nor does one from before there were warnings, if its fit has one, and the lead can adopt that fit with a reason.
 - A repeat under an `idempotency-key` gets the first reply, so it shows the adoption and the reason of that time.
 - A trial, and every list, refuses an unknown parameter with a 400 that names it. Someone outside the project still gets 404.
 - Fits are listed newest first, as are searches that have no sort. Comments are listed oldest first.
