@@ -1,32 +1,37 @@
 // These tests run the real server beside an empty database, on a simulated network and clock.
 import error
 import json
-import keys { FakeKeys }
 import sql
 import tasks
 import server/access_test { Customer }
 import server/db { Schema }
 import server/request_search
-import server/scenarios {
-  Reply, TestClient, anonymous, as_user, day, kill, power_loss, start, wait,
-}
+import server/scenarios { Reply, TestClient, anonymous, as_user, day, power_loss, start, wait }
 import server/test_db
 import server/two_worlds
 import ./access { Role }
+import ./database
 import ./readings { Reading }
+import ./scenes/helpers/replies {
+  expect_adoption, expect_quality, fits_in, ids_in, is_close, is_conflict, is_upload_conflict,
+  is_wrong_unit, rounds_to, wells_in,
+}
+import ./scenes/helpers/requests {
+  accept, add_colleague, add_project, add_well, adopt, comment, invitation_to, login, restore,
+  save_search, search_by, send_rate, send_readings, set_role, sign_up, trial_path, try_fit,
+}
+import ./scenes/helpers/samples {
+  barrier, clean, day_times, drawdowns_a, drawdowns_b, mended, on_line, readings_at, river,
+  theis_readings, times, upload_body,
+}
+import ./scenes/helpers/stored { previous_adoptions, rule_broken_by, run_sql }
+import ./scenes/helpers/teams {
+  Choices, Team, add_day_well, add_theis_well, with_choices, with_team,
+}
 
-with scenarios
-
-// The test database accepts any client, so its password is empty.
-with Keys, KeyChecks = FakeKeys.with_keys([("DATABASE_URL", "".bytes)])
-
-fn with_server(scene: fn()) { test_db.run(main, database.Migrations.steps, scene) }
+with main
 
 // ## Accounts
-
-fn login(name: Str, password: Str = "correct horse battery") -> Text {
-  json.object().text("name", name).text("password", password).finish()
-}
 
 test "a name has one owner, however it's capitalized" {
   with_server(() => {
@@ -43,10 +48,6 @@ test "a sign-up needs a plain name and a real password" {
     expect anonymous().post("/accounts", login("ann", "short")).status() == 400
     expect not anonymous().post("/accounts", login("ann")).text_at("token").is_empty()
   })
-}
-
-fn sign_up(name: Str) -> TestClient {
-  as_user(name).with_login(anonymous().post("/accounts", login(name)))
 }
 
 test "signing in takes the right password, and signing out ends just that session" {
@@ -151,13 +152,6 @@ test "a sign-in that races a change of password gets no lasting session" {
   })
 }
 
-// Time passes quickest while the server is off.
-fn restart_after(pause: Duration) {
-  kill()
-  wait(pause)
-  start([])
-}
-
 test "a session outlasts a long weekend, but not an idle week" {
   with_server(() => {
     (ann, bo) = (sign_up("ann"), sign_up("bo"))
@@ -183,12 +177,6 @@ test "a session that's used every week still ends after 30 days" {
 
 // ## Projects
 
-// Returns the new project's path.
-fn add_project(lead: TestClient, name: Str = "Oude Korendijk") -> Text {
-  added = lead.post("/projects", json.object().text("name", name).finish())
-  "/projects/{added.text_at("id")}"
-}
-
 test "whoever starts a project leads it, and nobody else sees it" {
   with_server(() => {
     (ann, bo) = (sign_up("ann"), sign_up("bo"))
@@ -200,22 +188,6 @@ test "whoever starts a project leads it, and nobody else sees it" {
     expect bo.get("{project}/members").status() == 404
     expect anonymous().get("/projects").status() == 401
   })
-}
-
-fn set_role(lead: TestClient, project: Str, name: Str, role: Str) -> Reply {
-  lead.put("{project}/members/{name}", json.object().text("role", role).finish())
-}
-
-// The path at which an invitee accepts or declines.
-fn invitation_to(project: Str) -> Text { project.replace("/projects/", "/invitations/") }
-
-fn accept(invitee: TestClient, project: Str) -> Reply { invitee.put(invitation_to(project), "") }
-
-fn add_colleague(lead: TestClient, project: Str, name: Str, role: Str = "analyst") -> TestClient {
-  colleague = sign_up(name)
-  expect set_role(lead, project, name, role).status() == 202
-  expect accept(colleague, project).status() == 204
-  colleague
 }
 
 test "only a lead adds or removes colleagues, but anyone may leave" {
@@ -250,12 +222,6 @@ test "a project keeps a lead, even if both of its leads step down at once" {
 
 // ## Wells
 
-// Returns the new well's path.
-fn add_well(analyst: TestClient, project: Str, name: Str = "P30", aquifer: Str = "Sand") -> Text {
-  body = json.object().text("name", name).text("aquifer", aquifer).finish()
-  "{project}/wells/{analyst.post("{project}/wells", body).int_at("id")}"
-}
-
 test "a project's wells are shared, and each has a name of its own" {
   with_server(() => {
     ann = sign_up("ann")
@@ -273,33 +239,6 @@ test "a project's wells are shared, and each has a name of its own" {
 }
 
 // ## Uploads
-
-const times: List<F64> = [60.0, 120.0, 300.0, 600.0, 1200.0, 3600.0, 7200.0]
-
-// These lie on a line with t0 = 10 s, so u falls to 0.01 at 562.5 s, just before the fourth time.
-fn on_line(elapsed: [F64], slope: F64 = 0.5) -> List<Reading> {
-  elapsed.map(elapsed_s => Reading { elapsed_s, drawdown_m: slope * (elapsed_s / 10.0).log10() })
-}
-
-fn upload_body(elapsed: [F64] = times[..], slope: F64 = 0.5, corrects: Int? = none) -> Text {
-  `{"pumping_rate_m3_s":0.01,"distance_m":50,"readings":`
-    + json.encode(on_line(elapsed, slope))
-    + if corrects is some(number) { ",\"corrects\":{number}}" } else { "}" }
-}
-
-// Ann leads a project in which Bo is an analyst, and whose well has one upload.
-data Team { ann: TestClient, bo: TestClient, project: Text, well: Text }
-
-fn with_team(scene: fn(Team)) {
-  with_server(() => {
-    ann = sign_up("ann")
-    project = add_project(ann)
-    bo = add_colleague(ann, project, "bo")
-    well = add_well(bo, project)
-    expect bo.post("{well}/uploads", upload_body()).status() == 201
-    scene(Team { ann, bo, project, well })
-  })
-}
 
 test "a correction becomes the current upload, and the earlier one is kept" {
   with_team(Team { ann, well, .. } => {
@@ -366,15 +305,6 @@ test "copies of an upload that arrive together are saved once" {
 
 // ## Fits
 
-fn try_fit(analyst: TestClient, well: Str, first: Int, last: Int = 7, upload: Int = 1) -> Reply {
-  body = json.object().int("upload", upload).int("first_reading", first).int("last_reading", last)
-  analyst.post("{well}/fits", body.finish())
-}
-
-fn is_close(reply: Reply, path: Str, expected: F64, share: F64 = 1e-6) -> Bool {
-  reply.json_at(path).to_float() is some(actual) and (actual / expected - 1.0).abs() < share
-}
-
 test "a late window is saved, and colleagues find it the next day" {
   with_team(Team { ann, bo, project, well } => {
     saved = try_fit(bo, well, 4)
@@ -403,37 +333,6 @@ test "an early window is rejected, with the earliest point that can be kept" {
     expect try_fit(bo, well, 1, 3, upload: 2).json_at("earliest_kept") == "null"
     expect bo.get("{well}/fits").int_at("items.size") == 0
   })
-}
-
-// Two textbook Theis series. B's aquifer stores more, so its line straightens later.
-const theis_times: List<F64> = [
-  60.0, 120.0, 300.0, 600.0, 1200.0, 1800.0, 3600.0, 7200.0, 14_400.0, 28_800.0,
-]
-
-const drawdowns_a: List<F64> = [0.59, 1.02, 1.66, 2.18, 2.72, 3.04, 3.58, 4.13, 4.68, 5.23]
-const drawdowns_b: List<F64> = [0.05, 0.19, 0.59, 1.02, 1.50, 1.80, 2.32, 2.86, 3.41, 3.96]
-
-fn theis_readings(drawdowns: [F64]) -> List<Reading> {
-  List.filled_by(10, i => Reading { elapsed_s: theis_times[i], drawdown_m: drawdowns[i] })
-}
-
-fn send_readings(
-  analyst: TestClient,
-  well: Str,
-  sent: [Reading],
-  distance: F64 = 30.0,
-  corrects: Int? = none,
-) -> Reply {
-  var body = json.object().put("pumping_rate_m3_s", 0.01).put("distance_m", distance)
-  if corrects is some(number) { body = body.int("corrects", number) }
-  analyst.post("{well}/uploads", body.put("readings", sent).finish())
-}
-
-// Returns the path of a new well, whose first upload has these drawdowns.
-fn add_theis_well(team: Team, name: Str, drawdowns: [F64], aquifer: Str = "Chalk") -> Text {
-  well = add_well(team.ann, team.project, name, aquifer)
-  expect send_readings(team.ann, well, theis_readings(drawdowns)).status() == 201
-  well
 }
 
 test "starting again at the earliest point that can be kept gives a fit" {
@@ -505,50 +404,6 @@ test "a retry doesn't save a fit twice, even if a reply is lost" {
 }
 
 // ## Trials
-
-// Three wells whose true T is 0.005: C is clean, D is near a barrier, and E is near a river.
-const day_times: List<F64> = theis_times + [57_600.0, 86_400.0]
-
-const clean: List<F64> = [
-  0.332, 0.437, 0.579, 0.688, 0.798, 0.862, 0.972, 1.082, 1.193, 1.303, 1.413, 1.478,
-]
-
-const barrier: List<F64> = [
-  0.332, 0.437, 0.579, 0.688, 0.799, 0.868, 1.001, 1.161, 1.345, 1.545, 1.755, 1.880,
-]
-
-const river: List<F64> = [
-  0.332, 0.437, 0.579, 0.686, 0.782, 0.827, 0.883, 0.916, 0.934, 0.944, 0.949, 0.950,
-]
-
-fn readings_at(elapsed: [F64], drawdowns: [F64]) -> List<Reading> {
-  List.filled_by(elapsed.size, i => Reading { elapsed_s: elapsed[i], drawdown_m: drawdowns[i] })
-}
-
-// Returns the path of a new well, whose first upload has these drawdowns.
-fn add_day_well(team: Team, name: Str, drawdowns: [F64]) -> Text {
-  well = add_well(team.bo, team.project, name)
-  expect send_readings(team.bo, well, readings_at(day_times, drawdowns)).status() == 201
-  well
-}
-
-fn trial_path(well: Str, first: Int, last: Int, upload: Int = 1) -> Text {
-  "{well}/uploads/{upload}/trial?first_reading={first}&last_reading={last}"
-}
-
-fn rounds_to(reply: Reply, path: Str, expected: F64, place: F64 = 0.001) -> Bool {
-  reply.json_at(path).to_float() is some(actual) and actual.is_near(expected, place / 2.0)
-}
-
-// The measures are `log_cycles`, `scatter`, `bend` and `early_gap`, in that order.
-fn expect_quality(reply: Reply, measures: [F64], warnings: [Str]) {
-  for i, name in ["log_cycles", "scatter", "bend", "early_gap"] {
-    expect rounds_to(reply, "quality.{name}", measures[i])
-  }
-
-  expect reply.json_at("quality.warnings") == json.encode(warnings)
-  expect reply.int_at("quality.warning_count") == warnings.size
-}
 
 test "a trial shows a window's line, quality and residuals, and saves nothing" {
   with_team(Team { bo, project, .. } => {
@@ -734,10 +589,6 @@ test "a fit is saved whatever its warnings, and shows its quality wherever it's 
   })
 }
 
-fn ids_in(page: Reply) -> List<Int> {
-  List.filled_by(Size(page.int_at("items.size")), i => page.int_at("items.{i}.id"))
-}
-
 test "fits are found and sorted by their quality" {
   with_team(team => {
     [d, long_c, short_c, e] =
@@ -754,12 +605,6 @@ test "fits are found and sorted by their quality" {
 }
 
 // ## Adoption
-
-fn adopt(lead: TestClient, well: Str, fit_id: Int, reason: Str? = none) -> Reply {
-  var body = json.object().int("fit_id", fit_id)
-  if reason is some(text) { body = body.text("reason", text) }
-  lead.put("{well}/adoption", body.finish())
-}
 
 test "only a lead adopts a fit, and it replaces the last" {
   with_team(Team { ann, bo, project, well } => {
@@ -997,38 +842,6 @@ test "when leads adopt at once, the well shows one lead's fit with that lead's r
 
 // ## The previous adoption
 
-// Ann and Cat lead a project, and Bo has saved three fits of its well. Only Z has a warning.
-data Choices {
-  ann: TestClient,
-  cat: TestClient,
-  bo: TestClient,
-  well: Text,
-  x: Int,
-  y: Int,
-  z: Int,
-}
-
-fn with_choices(scene: fn(Choices)) {
-  with_team(team => {
-    (ann, bo, well) = (team.ann, team.bo, add_day_well(team, "C", clean))
-    cat = add_colleague(ann, team.project, "cat", "lead")
-    [x, y, z] = [(4, 12), (6, 12), (4, 6)].map(
-      ((first, last)) => try_fit(bo, well, first, last).int_at("id")
-    ) else panic("there are three fits")
-
-    scene(Choices { ann, cat, bo, well, x, y, z })
-  })
-}
-
-// No reply shows these. Each is a fit's id, and then its reason if it has one.
-fn previous_adoptions() -> List<Text> {
-  test_db.rows("""
-    select concat_ws(' ', previous_fit_id, previous_reason) from well
-    where previous_fit_id is not null order by id
-    """)
-    .map(row => row[0] else panic("concat_ws is never null"))
-}
-
 test "a well keeps the last adoption that was replaced or withdrawn, and doesn't show it" {
   with_choices(Choices { ann, cat, bo, well, x, y, .. } => {
     first = adopt(ann, well, x)
@@ -1074,18 +887,6 @@ test "the database itself refuses a previous adoption with no fit" {
 }
 
 // ## Restoring
-
-fn restore(lead: TestClient, well: Str) -> Reply { lead.post("{well}/adoption/restore", "") }
-
-fn expect_adoption(reply: Reply, fit_id: Int, reason: Str?, by: Str = "ann") {
-  expect reply.status() == 200 and reply.int_at("adopted_fit_id") == fit_id
-  expect reply.json_at("adoption_reason") == json.encode(reason)
-  expect reply.text_at("adopted_by") == by
-}
-
-fn is_conflict(reply: Reply, code: Str) -> Bool {
-  reply.status() == 409 and reply.text_at("code") == code
-}
 
 test "any lead restores a fit with its reason, and restoring again swaps them back" {
   with_choices(Choices { ann, cat, bo, well, x, z, .. } => {
@@ -1293,7 +1094,7 @@ test "an adoption from before there was restoring comes back, but not the one th
     "update well set adopted_fit_id = 2, adoption_reason = 'Early data only'",
   ]
 
-  test_db.run(main, before, inserts: old_rows, () => {
+  with_server_on(before, old_rows, () => {
     (ann, well) = (sign_up("ann"), "{old_project}/wells/1")
     expect is_conflict(restore(ann, well), "no_previous_adoption")
     expect adopt(ann, well, try_fit(ann, well, 6, 12).int_at("id")).status() == 200
@@ -1302,17 +1103,6 @@ test "an adoption from before there was restoring comes back, but not the one th
 }
 
 // ## Corrections
-
-// C's readings, but for these, which are given by number.
-fn mended(mends: [(Int, F64)]) -> List<Reading> {
-  var sent = readings_at(day_times, clean)
-  for (number, drawdown_m) in mends { sent[number - 1].drawdown_m = drawdown_m }
-  sent
-}
-
-fn is_upload_conflict(reply: Reply, current: Int?) -> Bool {
-  is_conflict(reply, "upload_conflict") and reply.json_at("current_upload") == json.encode(current)
-}
 
 test "a correction of an earlier upload doesn't undo a colleague's" {
   with_choices(Choices { ann, cat, bo, well, x, .. } => {
@@ -1496,7 +1286,7 @@ test "the members of a database from before invitations stay" {
       """,
   ]
 
-  test_db.run(main, before, inserts: old_rows, () => {
+  with_server_on(before, old_rows, () => {
     bo = sign_up("bo")
     expect bo.get("/projects/tenant:1/members").int_at("items.size") == 2
     expect bo.get("/projects/tenant:1/invitations").int_at("items.size") == 0
@@ -1605,7 +1395,7 @@ test "an old invitation stands only if its sender still leads its project" {
       """,
   ]
 
-  test_db.run(main, before, inserts: old_rows, () => {
+  with_server_on(before, old_rows, () => {
     (ann, dan) = (sign_up("ann"), sign_up("dan"))
     expect accept(dan, old_project).status() == 404
     expect ann.get("{old_project}/invitations").json_at("items")
@@ -1761,7 +1551,7 @@ fn with_old_fits(more_rows: [Sql], scene: fn(TestClient)) {
     "update well set current_upload = 2 where id = 2",
   ]
 
-  test_db.run(main, before, inserts: old_rows + more_rows, () => scene(sign_up("ann")))
+  with_server_on(before, old_rows + more_rows, () => scene(sign_up("ann")))
 }
 
 test "an old fit shows what it did, with just the quality that its own upload gives today" {
@@ -1837,10 +1627,6 @@ test "the database itself refuses a fit with no quality, as an older build would
 
 // ## Comments
 
-fn comment(analyst: TestClient, fit: Str, body: Str) -> Reply {
-  analyst.post("{fit}/comments", json.object().text("body", body).finish())
-}
-
 test "a fit's comments are listed in order, with their authors" {
   with_team(Team { ann, bo, project, well } => {
     fit = "{project}/fits/{try_fit(bo, well, 4).int_at("id")}"
@@ -1855,11 +1641,6 @@ test "a fit's comments are listed in order, with their authors" {
     expect listed.text_at("items.1.body") == "The slope doesn't change."
     expect bo.get("{other}/comments").int_at("items.size") == 0
   })
-}
-
-fn rule_broken_by(statement: sql.Statement) -> Text {
-  _ = db.execute(statement) catch error.Error(e) { return "{e.log_tag()}" }
-  "none"
 }
 
 test "the database itself refuses to change or remove an upload, a fit, its quality or a comment" {
@@ -1898,14 +1679,6 @@ fn add_three_fits(team: Team) {
     _ = team.ann.post("{well}/uploads", upload_body(slope: slope))
     _ = try_fit(team.ann, well, 4)
   }
-}
-
-fn search_by(analyst: TestClient, filter: Str) -> Reply {
-  analyst.get("/fits?filter={filter.percent_encode()}")
-}
-
-fn wells_in(page: Reply) -> Text {
-  List.filled_by(Size(page.int_at("items.size")), i => page.text_at("items.{i}.well")).join(" ")
 }
 
 test "fits are found by aquifer, well and transmissivity range" {
@@ -1947,26 +1720,6 @@ test "a search is sorted and paged" {
     expect wells_in(first) == "C1 P30"
     expect wells_in(team.ann.get("{by_size}&after={first.text_at("next")}")) == "C2"
   })
-}
-
-// Returns each value that a fit shows, by the name that a search uses. It can't name `warnings`.
-fn values_of(fit: json.Node) -> Map<Text, Text> {
-  var values = Map<Text, Text>()
-  for json.Member { name, value } in fit.entries() {
-    if value.as_object() is none {
-      values[name] = value.json()
-    } else {
-      for inner in value.entries() { values[inner.name] = inner.value.json() }
-    }
-  }
-
-  values.retain((name, _) => name != "warnings")
-  values
-}
-
-fn fits_in(page: Reply) -> List<Map<Text, Text>> {
-  expect page.status() == 200
-  json.parse(page.body).at("items").list(f: values_of)
 }
 
 // Gives the team five fits, which differ in every field, and returns them newest first.
@@ -2053,11 +1806,6 @@ test "a search reaches only the projects that the caller is in" {
     _ = team.ann.delete("{team.project}/members/bo")
     expect wells_in(team.bo.get("/fits")) == ""
   })
-}
-
-fn save_search(analyst: TestClient, name: Str, filter: Str, sort: Str = "") -> Reply {
-  body = json.object().text("name", name).text("filter", filter).text("sort", sort)
-  analyst.post("/searches", body.finish())
 }
 
 test "a saved search finds later fits, and is its owner's alone" {
@@ -2302,20 +2050,6 @@ test "a measurement may be at either end of its range, and no further" {
   })
 }
 
-fn send_rate(analyst: TestClient, well: Str, rate: F64, corrects: Int? = none) -> Reply {
-  body = json.object().put("pumping_rate_m3_s", rate).put("distance_m", 30.0)
-  analyst.post(
-    "{well}/uploads",
-    body.put("readings", mended([])).put("corrects", corrects).finish(),
-  )
-}
-
-fn is_wrong_unit(reply: Reply) -> Bool {
-  reply.status() == 400
-    and reply.text_at("field") == "pumping_rate_m3_s"
-    and reply.text_at("error").contains("cubic metres a second, not litres")
-}
-
 test "a rate in litres a second is refused, and is told its unit" {
   with_team(Team { bo, project, .. } => {
     well = add_well(bo, project, "P90")
@@ -2343,7 +2077,7 @@ test "an old upload with a rate over 1 is still shown, tried, fitted, adopted an
     "update well set current_upload = 1",
   ]
 
-  test_db.run(main, before, inserts: old_rows, () => {
+  with_server_on(before, old_rows, () => {
     (ann, well) = (sign_up("ann"), "{old_project}/wells/1")
     expect ann.get("{well}/uploads").int_at("items.0.pumping_rate_m3_s") == 10
     expect ann.get("{well}/uploads/1").int_at("pumping_rate_m3_s") == 10
@@ -2362,10 +2096,6 @@ test "an old upload with a rate over 1 is still shown, tried, fitted, adopted an
 // ## Quotas
 // Each of these leaves room for one more row, and then asks for two. A quota is counted apart for
 // each owner, so a neighbour still has room.
-
-fn run_sql(statement: sql.Statement) {
-  with db.Pool = db.new_pool(), db.Db = test_db.of_scene() { _ = db.execute(statement) }
-}
 
 fn is_over_quota(reply: Reply, message: Str) -> Bool {
   reply.status() == 409 and reply.contains(message)
