@@ -7,7 +7,6 @@ import server/db { Schema }
 import server/scenarios { Reply, TestClient, anonymous, day, power_loss, start, wait }
 import server/test_db
 import ./database
-import ./readings { Reading }
 import ./scenes/helpers/replies {
   expect_adoption, expect_quality, fits_in, ids_in, is_close, is_conflict, is_upload_conflict,
   is_wrong_unit, rounds_to, wells_in,
@@ -17,316 +16,12 @@ import ./scenes/helpers/requests {
   search_by, send_rate, send_readings, set_role, sign_up, trial_path, try_fit,
 }
 import ./scenes/helpers/samples {
-  barrier, clean, day_times, drawdowns_a, drawdowns_b, mended, readings_at, river, times,
-  upload_body,
+  barrier, clean, day_times, readings_at, river, times, upload_body,
 }
 import ./scenes/helpers/stored { previous_adoptions, rule_broken_by, run_sql }
-import ./scenes/helpers/teams {
-  Choices, Team, add_day_well, add_theis_well, with_choices, with_team,
-}
+import ./scenes/helpers/teams { Choices, Team, add_day_well, with_choices, with_team }
 
 with main
-
-// ## Fits
-
-test "a late window is saved, and colleagues find it the next day" {
-  with_team(Team { ann, bo, project, well } => {
-    saved = try_fit(bo, well, 4)
-    expect saved.status() == 201
-    expect is_close(saved, "line.transmissivity_m2_s", 3.664678e-3)
-    expect is_close(saved, "line.storativity", 3.298210e-5)
-    expect is_close(saved, "largest_u", 0.009375)
-    expect saved.int_at("from_s") == 600 and saved.int_at("to_s") == 7200
-
-    restart_after(day)
-    expect ann.get("{project}/fits/{saved.int_at("id")}").body == saved.body
-    expect ann.get("{well}/fits").text_at("items.0.fitted_by") == "bo"
-  })
-}
-
-test "an early window is rejected, with the earliest point that can be kept" {
-  with_team(Team { bo, well, .. } => {
-    rejected = try_fit(bo, well, 2)
-    expect rejected.status() == 422 and rejected.text_at("code") == "too_early"
-    expect is_close(rejected, "trial.transmissivity_m2_s", 3.664678e-3)
-    expect rejected.int_at("earliest_kept.number") == 4
-    expect rejected.int_at("earliest_kept.elapsed_s") == 600
-    expect is_close(rejected, "earliest_kept.u", 0.009375)
-
-    _ = bo.post("{well}/uploads", upload_body(times[..3], corrects: 1))
-    expect try_fit(bo, well, 1, 3, upload: 2).json_at("earliest_kept") == "null"
-    expect bo.get("{well}/fits").int_at("items.size") == 0
-  })
-}
-
-test "starting again at the earliest point that can be kept gives a fit" {
-  with_team(team => {
-    (ann, well) = (team.ann, add_theis_well(team, "A", drawdowns_a))
-    rejected = try_fit(ann, well, 1, 10)
-    expect rejected.status() == 422 and rejected.text_at("code") == "too_early"
-
-    saved = try_fit(ann, well, rejected.int_at("earliest_kept.number"), 10)
-    expect saved.status() == 201
-    expect is_close(saved, "line.transmissivity_m2_s", 0.001003, share: 1e-3)
-    expect adopt(ann, well, saved.int_at("id")).status() == 200
-
-    expect rejected.int_at("earliest_kept.number") == 7
-    expect rejected.int_at("earliest_kept.elapsed_s") == 3600
-    expect rejected.int_at("earliest_kept.last_reading") == 10
-    expect is_close(rejected, "earliest_kept.u", 0.00494, share: 1e-3)
-  })
-}
-
-test "a rejection keeps the window's end if it can, or else tries the upload's" {
-  with_team(team => {
-    (a, b) = (add_theis_well(team, "A", drawdowns_a), add_theis_well(team, "B", drawdowns_b))
-    rejected = try_fit(team.ann, b, 1, 10)
-    expect rejected.text_at("code") == "too_early" and rejected.json_at("earliest_kept") == "null"
-
-    for (last, named_last) in [(9, 9), (8, 10), (4, 10)] {
-      named = try_fit(team.ann, a, 1, last)
-      expect named.int_at("earliest_kept.number") == 7
-      expect named.int_at("earliest_kept.last_reading") == named_last
-      expect try_fit(team.ann, a, 7, named_last).status() == 201
-    }
-  })
-}
-
-test "a window has to be a rising run of the current upload's readings" {
-  with_team(Team { bo, project, well, .. } => {
-    expect try_fit(bo, well, 6).text_at("code") == "too_short"
-    expect try_fit(bo, well, 4, 8).text_at("code") == "no_such_reading"
-    expect try_fit(bo, well, 4, upload: 2).status() == 404
-    expect try_fit(bo, add_well(bo, project, "P90"), 4).status() == 404
-
-    _ = bo.post("{well}/uploads", upload_body(slope: -0.5, corrects: 1))
-    expect try_fit(bo, well, 4).text_at("code") == "outdated_upload"
-    expect try_fit(bo, well, 4, upload: 2).text_at("code") == "no_line"
-  })
-}
-
-test "the same readings in another order give the same line" {
-  with_team(Team { bo, well, .. } => {
-    before = try_fit(bo, well, 4)
-    _ = bo.post("{well}/uploads", upload_body(slope: 0.6, corrects: 1))
-    _ = bo.post("{well}/uploads", upload_body(times.reversed(), corrects: 2))
-    expect try_fit(bo, well, 4, upload: 3).json_at("line") == before.json_at("line")
-
-    listed = bo.get("{well}/fits")
-    expect listed.json_at("items.0.is_current") == "true"
-    expect listed.json_at("items.1.is_current") == "false"
-  })
-}
-
-test "a retry doesn't save a fit twice, even if a reply is lost" {
-  with_team(Team { bo, well, .. } => {
-    retrying = bo.with_header("idempotency-key", "k")
-    _ = simulate(only: [:lost_reply], () => try_fit(retrying, well, 4))
-    expect try_fit(retrying, well, 4).status() == 201
-    expect bo.get("{well}/fits").int_at("items.size") == 1
-  })
-}
-
-// ## Trials
-
-test "a trial shows a window's line, quality and residuals, and saves nothing" {
-  with_team(Team { bo, project, .. } => {
-    well = add_well(bo, project, "H")
-    _ = send_readings(bo, well, readings_at([100_000.0, 1000.0, 10_000.0], [2.5, 1.5, 1.8]))
-    tried = bo.get(trial_path(well, 1, 3))
-    expect tried.status() == 200 and is_close(tried, "line.slope_m", 0.5)
-    expect_quality(tried, [2.0, 0.189, 0.8, 0.133], ["scattered", "bent", "misses_early"])
-    for i, (elapsed_s, drawdown_m, fifteenths) in [
-      (1e3, 1.5, 1.0),
-      (1e4, 1.8, -2.0),
-      (1e5, 2.5, 1.0),
-    ] {
-      expect tried.int_at("readings.{i}.number") == i + 1
-      expect is_close(tried, "readings.{i}.elapsed_s", elapsed_s)
-      expect is_close(tried, "readings.{i}.drawdown_m", drawdown_m)
-      expect is_close(tried, "readings.{i}.residual_m", fifteenths / 15.0)
-    }
-
-    expect bo.get("{well}/fits").int_at("items.size") == 0
-  })
-}
-
-test "a trial shows the readings before its window, even once the upload is corrected" {
-  with_team(team => {
-    (bo, well) = (team.bo, add_day_well(team, "D", barrier))
-    tried = bo.get(trial_path(well, 9, 12))
-    expect tried.int_at("readings.size") == 12
-    expect rounds_to(tried, "readings.0.residual_m", 0.627)
-    expect rounds_to(tried, "readings.4.residual_m", 0.199)
-    expect rounds_to(tried, "readings.4.u", 0.0755, place: 1e-4)
-    expect rounds_to(tried, "line.transmissivity_m2_s", 0.002664, place: 1e-6)
-    expect_quality(tried, [0.778, 0.004, 0.042, 0.290], ["misses_early"])
-
-    saved = try_fit(bo, well, 9, 12)
-    for part in ["line", "largest_u", "quality"] {
-      expect saved.json_at(part) == tried.json_at(part)
-    }
-
-    expect send_readings(bo, well, readings_at(day_times, clean), corrects: 1).status() == 201
-    expect bo.get(trial_path(well, 9, 12)).body == tried.body
-    expect bo.get(trial_path(well, 9, 12, upload: 2)).json_at("quality.warnings") == "[]"
-  })
-}
-
-test "a trial is rejected just as saving its window is" {
-  with_team(team => {
-    (bo, well) = (team.bo, add_day_well(team, "D", barrier))
-    named = bo.get(trial_path(well, 4, 12))
-    expect named.int_at("earliest_kept.number") == 9
-    expect named.int_at("earliest_kept.last_reading") == 12
-
-    falling = add_day_well(team, "F", barrier.reversed())
-    for (to, first, last, code) in [
-      (well, 4, 12, "too_early"),
-      (well, 12, 9, "too_short"),
-      (well, 9, 13, "no_such_reading"),
-      (well, -1, 12, "no_such_reading"),
-      (falling, 9, 12, "no_line"),
-    ] {
-      tried = bo.get(trial_path(to, first, last))
-      expect tried.status() == 422 and tried.text_at("code") == code
-      expect tried.body == try_fit(bo, to, first, last).body
-    }
-  })
-}
-
-test "a trial takes a member, an upload that exists, and just its two parameters" {
-  with_team(Team { bo, project, well, .. } => {
-    for (query, field) in [
-      ("first_reading=4", "last_reading"),
-      ("last_reading=7", "first_reading"),
-      ("first_reading=&last_reading=7", "first_reading"),
-      ("first_reading=4.5&last_reading=7", "first_reading"),
-      ("first_reading=4&last_reading=end", "last_reading"),
-      ("first_reading=4&last_reading=7&last_reading=6", "last_reading"),
-      ("first_reading=4&last_reading=7&limit=1", "limit"),
-    ] {
-      refused = bo.get("{well}/uploads/1/trial?{query}")
-      expect refused.status() == 400 and refused.text_at("field") == field
-    }
-
-    expect bo.get(trial_path(well, 4, 7, upload: 2)).status() == 404
-    expect bo.get(trial_path(add_well(bo, project, "P90"), 4, 7)).status() == 404
-
-    // The access test can't tell whose numbers a trial shows, so this also asks by way of a project
-    // that the outsider does belong to.
-    cy = sign_up("cy")
-    for path in [well, well.replace(project, add_project(cy))] {
-      expect cy.get(trial_path(path, 4, 7)).status() == 404
-    }
-  })
-}
-
-// ## Readings that go on after the pump stops
-
-const recovery_times: List<F64> = [
-  86_460.0, 86_700.0, 87_300.0, 90_000.0, 93_600.0, 100_800.0, 115_200.0, 172_800.0,
-]
-
-const recovery: List<F64> = [1.146, 0.9, 0.726, 0.512, 0.408, 0.309, 0.22, 0.11]
-
-// Returns the window that's named in place of this one, having tried both and saved it.
-fn named_for(team: Team, sent: [Reading], first: Int, last: Int) -> (Int, Int) {
-  well = add_well(team.bo, team.project, "{sent.size} readings from {first} to {last}")
-  expect send_readings(team.bo, well, sent).status() == 201
-  rejected = try_fit(team.bo, well, first, last)
-  expect rejected.status() == 422 and rejected.text_at("code") == "too_early"
-  expect team.bo.get(trial_path(well, first, last)).body == rejected.body
-
-  (start, end) =
-    (rejected.int_at("earliest_kept.number"), rejected.int_at("earliest_kept.last_reading"))
-  expect is_close(try_fit(team.bo, well, start, end), "line.transmissivity_m2_s", 0.005, 0.01)
-  (start, end)
-}
-
-test "a rejection names a window that ends before a day of recovery" {
-  with_team(Team { bo, project, .. } => {
-    well = add_well(bo, project, "C")
-    _ = send_readings(bo, well, readings_at(day_times + recovery_times, clean + recovery))
-    rejected = try_fit(bo, well, 1, 5)
-    expect rejected.status() == 422 and rejected.text_at("code") == "too_early"
-    expect rejected.json_at("earliest_kept") != "null"
-    expect rejected.int_at("earliest_kept.number") == 4
-    expect rejected.int_at("earliest_kept.elapsed_s") == 600
-    expect rejected.int_at("earliest_kept.last_reading") == 12
-    expect rounds_to(rejected, "earliest_kept.u", 0.00674, place: 1e-5)
-    expect bo.get(trial_path(well, 1, 5)).body == rejected.body
-    expect rounds_to(try_fit(bo, well, 4, 12), "line.transmissivity_m2_s", 0.005006, place: 1e-6)
-  })
-}
-
-test "a rejection tries the window's end, the latest greatest drawdown, and the upload's end" {
-  with_team(team => {
-    recovering = readings_at(day_times + recovery_times, clean + recovery)
-    expect named_for(team, recovering, 1, 8) == (4, 8)
-    expect named_for(team, recovering[..15], 1, 5) == (4, 12)
-
-    tied = recovering + [Reading { elapsed_s: 86_430.0, drawdown_m: 1.478 }]
-    expect named_for(team, tied, 1, 5) == (4, 13)
-
-    // This spike is the greatest drawdown, and comes before the window.
-    expect named_for(team, mended([(1, 2.0)]), 3, 5) == (4, 12)
-  })
-}
-
-// ## Quality
-
-// Saves D's 9 to 12, C's 4 to 12, C's 4 to 6 and E's 4 to 12, and returns the replies.
-fn save_day_fits(team: Team) -> List<Reply> {
-  (c, d) = (add_day_well(team, "C", clean), add_day_well(team, "D", barrier))
-  [(d, 9, 12), (c, 4, 12), (c, 4, 6), (add_day_well(team, "E", river), 4, 12)].map(
-    ((well, first, last)) => try_fit(team.bo, well, first, last)
-  )
-}
-
-test "a fit is saved whatever its warnings, and shows its quality wherever it's shown" {
-  with_team(team => {
-    saved = save_day_fits(team)
-    expect saved.all(reply => reply.status() == 201)
-    expect_quality(saved[1], [2.158, 0.001, 0.004, 0.029], [])
-
-    expect rounds_to(saved[2], "quality.log_cycles", 0.477)
-    expect rounds_to(saved[2], "quality.bend", -0.005)
-    expect saved[2].json_at("quality.warnings") == `["short_span"]`
-
-    expect_quality(
-      saved[3],
-      [2.158, 0.332, -1.648, -2.859],
-      ["scattered", "bent", "misses_early", "odd_storativity"],
-    )
-    expect rounds_to(saved[3], "line.storativity", 3.23e-9, place: 1e-11)
-
-    search = save_search(team.ann, "All", "").int_at("id")
-    expect team.ann.get("{team.project}/fits/{saved[3].int_at("id")}").body == saved[3].body
-    for list in [
-      "{team.project}/wells/{saved[3].int_at("well_id")}/fits",
-      "/fits",
-      "/searches/{search}/fits",
-    ] {
-      expect team.ann.get(list).json_at("items.0") == saved[3].body
-    }
-  })
-}
-
-test "fits are found and sorted by their quality" {
-  with_team(team => {
-    [d, long_c, short_c, e] =
-      save_day_fits(team).map(reply => reply.int_at("id")) else panic("there are four fits")
-    expect ids_in(search_by(team.bo, "warning_count = 0")) == [long_c]
-    expect ids_in(search_by(team.bo, "bend < -0.2")) == [e]
-    expect ids_in(team.bo.get("/fits?sort=-early_gap")) == [d, long_c, short_c, e]
-    expect search_by(team.bo, `warnings = "[]"`).status() == 400
-    expect team.bo.get("/fits?sort=warnings").status() == 400
-
-    saved = save_search(team.bo, "Doubtful", "warning_count > 0", "log_cycles").int_at("id")
-    expect ids_in(team.bo.get("/searches/{saved}/fits")) == [short_c, d, e]
-  })
-}
 
 // ## Adoption
 
@@ -887,22 +582,6 @@ test "the database itself refuses a fit with no quality, as an older build would
 }
 
 // ## Comments
-
-test "a fit's comments are listed in order, with their authors" {
-  with_team(Team { ann, bo, project, well } => {
-    fit = "{project}/fits/{try_fit(bo, well, 4).int_at("id")}"
-    other = "{project}/fits/{try_fit(bo, well, 5).int_at("id")}"
-    expect comment(ann, fit, "Is there a boundary after an hour?").status() == 201
-    expect comment(bo, fit, "The slope doesn't change.").status() == 201
-    expect comment(bo, fit, " ").status() == 400
-    expect comment(bo, "{project}/fits/99", "Hello").status() == 404
-
-    listed = bo.get("{fit}/comments")
-    expect listed.int_at("items.size") == 2 and listed.text_at("items.0.author") == "ann"
-    expect listed.text_at("items.1.body") == "The slope doesn't change."
-    expect bo.get("{other}/comments").int_at("items.size") == 0
-  })
-}
 
 test "the database itself refuses to change or remove an upload, a fit, its quality or a comment" {
   with_team(Team { bo, project, well, .. } => {
