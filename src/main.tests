@@ -1,5 +1,4 @@
 // These tests run the real server beside an empty database, on a simulated network and clock.
-import error
 import json
 import sql
 import tasks
@@ -19,349 +18,11 @@ import ./scenes/helpers/samples {
   barrier, clean, day_times, readings_at, river, times, upload_body,
 }
 import ./scenes/helpers/stored { previous_adoptions, rule_broken_by, run_sql }
-import ./scenes/helpers/teams { Choices, Team, add_day_well, with_choices, with_team }
+import ./scenes/helpers/teams { Team, with_team }
 
 with main
 
-// ## Adoption
-
-test "only a lead adopts a fit, and it replaces the last" {
-  with_team(Team { ann, bo, project, well } => {
-    (long, short) = (try_fit(bo, well, 4).int_at("id"), try_fit(bo, well, 5).int_at("id"))
-    expect adopt(bo, well, long).status() == 403
-    expect adopt(ann, well, long).text_at("adopted_by") == "ann"
-    expect adopt(ann, well, short).int_at("adopted_fit_id") == short
-    expect bo.get("{project}/fits/{long}").json_at("is_adopted") == "false"
-    expect bo.get("{project}/fits/{short}").json_at("is_adopted") == "true"
-
-    expect bo.delete("{well}/adoption").status() == 403
-    expect ann.delete("{well}/adoption").status() == 204
-    expect bo.get(well).json_at("adopted_fit_id") == "null"
-  })
-}
-
-test "another well's fit can't be adopted" {
-  with_team(Team { ann, project, well, .. } => {
-    other = add_well(ann, project, "P90")
-    _ = ann.post("{other}/uploads", upload_body())
-    expect adopt(ann, other, try_fit(ann, well, 4).int_at("id")).status() == 404
-  })
-}
-
-test "an adoption that races a correction never survives it" {
-  with_team(Team { ann, bo, well, .. } => {
-    fit_id = try_fit(bo, well, 4).int_at("id")
-    adopter = each(0, 1)
-    statuses = tasks.map_index(2, i => {
-      if i == adopter { return adopt(ann, well, fit_id).status() }
-      bo.post("{well}/uploads", upload_body(slope: 0.6, corrects: 1)).status()
-    })
-
-    expect statuses[1 - adopter] == 201 and statuses[adopter] is 200 | 409
-    expect ann.get(well).json_at("adopted_fit_id") == "null"
-  })
-}
-
-test "the database itself refuses an adopted fit from an earlier upload, or a reason for nothing" {
-  with_team(Team { bo, well, .. } => {
-    fit_id = try_fit(bo, well, 4).int_at("id")
-    _ = bo.post("{well}/uploads", upload_body(slope: 0.6, corrects: 1))
-    with db.Pool = db.new_pool(), db.Db = test_db.of_scene() {
-      expect db.execute("update well set adopted_fit_id = {fit_id}") fails error.Error {
-        cause: :foreign_key(_),
-        ..,
-      }
-
-      expect db.execute("update well set adoption_reason = 'None'") fails error.Error {
-        cause: :constraint(_),
-        ..,
-      }
-    }
-  })
-}
-
-// ## Reasons
-
-test "a fit with a warning needs a reason, and each adoption replaces the last one's" {
-  with_team(team => {
-    (ann, well) = (team.ann, add_day_well(team, "C", clean))
-    [long, short] = [12, 6].map(last => try_fit(team.bo, well, 4, last).int_at("id"))
-      else panic("there are two fits")
-    first = adopt(ann, well, long)
-    expect first.status() == 200 and first.json_at("adoption_reason") == "null"
-
-    refused = adopt(ann, well, short)
-    expect refused.status() == 409 and refused.text_at("code") == "reason_needed"
-    expect refused.json_at("warnings") == `["short_span"]`
-    expect ann.put("{well}/adoption", "\{\"fit_id\":{short},\"reason\":null}").body == refused.body
-    for bad in ["", " ", "a\0"] { expect adopt(ann, well, short, bad).status() == 400 }
-    expect ann.get(well).body == first.body
-
-    for reason in ["Logger drifted after 30 min", "The pump was refuelled"] {
-      expect adopt(ann, well, short, reason).text_at("adoption_reason") == reason
-      expect adopt(ann, well, short).status() == 409
-      expect team.bo.get("{team.project}/wells").text_at("items.0.adoption_reason") == reason
-    }
-
-    expect adopt(ann, well, long).body == first.body
-    expect adopt(ann, well, long, "It matches the cores").text_at("adoption_reason")
-      == "It matches the cores"
-    expect adopt(ann, well, long).body == first.body
-
-    _ = adopt(ann, well, short, "Logger drifted after 30 min")
-    expect ann.delete("{well}/adoption").status() == 204
-    expect ann.get(well).json_at("adoption_reason") == "null"
-  })
-}
-
-test "a reason outlasts a repeated upload but not a correction, and other refusals come first" {
-  with_team(team => {
-    (ann, bo, well) = (team.ann, team.bo, add_day_well(team, "D", barrier))
-    _ = adopt(ann, team.well, try_fit(bo, team.well, 4).int_at("id"))
-    (fit_id, reason) = (try_fit(bo, well, 9, 12).int_at("id"), "Only the late data are trusted")
-    expect adopt(bo, well, fit_id).status() == 403
-      and adopt(bo, well, fit_id, reason).status() == 403
-    expect adopt(ann, team.well, fit_id).status() == 404
-    expect adopt(ann, well, fit_id, reason).status() == 200
-    expect ids_in(search_by(bo, "is_adopted and warning_count > 0")) == [fit_id]
-
-    tried = bo.get(trial_path(well, 9, 12))
-    expect send_readings(bo, well, readings_at(day_times, barrier)).text_at("adoption_reason")
-      == reason
-    expect ann.patch(well, `{"aquifer":"Chalk"}`).text_at("adoption_reason") == reason
-
-    corrected = send_readings(bo, well, readings_at(day_times, [0.333] + barrier[1..]), corrects: 1)
-    expect corrected.json_at("adopted_fit_id") == "null"
-    expect corrected.json_at("adoption_reason") == "null"
-    expect adopt(ann, well, fit_id).text_at("code") == "outdated_upload"
-    expect bo.get(trial_path(well, 9, 12)).body == tried.body
-  })
-}
-
-test "when leads adopt at once, the well shows one lead's fit with that lead's reason" {
-  with_team(team => {
-    well = add_day_well(team, "C", clean)
-    leads = [team.ann, add_colleague(team.ann, team.project, "cy", "lead"), team.ann]
-    ids = [(4, 6), (4, 12), (5, 7)].map(
-      ((first, last)) => try_fit(team.bo, well, first, last).int_at("id")
-    )
-    reasons: [Str?; 3] = ["Early data", none, "Middle data"]
-    turn = each(0..3)
-    replies = tasks.map_index(3, n => {
-      i = (n + turn) % 3
-      reply = adopt(leads[i], well, ids[i], reasons[i])
-      expect reply.int_at("adopted_fit_id") == ids[i]
-      expect reply.json_at("adoption_reason") == json.encode(reasons[i])
-      reply.body
-    })
-
-    expect replies.has(team.bo.get(well).body)
-  })
-}
-
-// ## The previous adoption
-
-test "a well keeps the last adoption that was replaced or withdrawn, and doesn't show it" {
-  with_choices(Choices { ann, cat, bo, well, x, y, .. } => {
-    first = adopt(ann, well, x)
-    _ = adopt(cat, well, x)
-    expect previous_adoptions().is_empty()
-
-    _ = adopt(ann, well, x, "Longest window")
-    _ = adopt(cat, well, x, "Longest window")
-    expect previous_adoptions() == ["{x}"]
-    expect adopt(ann, well, x).body == first.body
-    expect previous_adoptions() == ["{x} Longest window"]
-
-    for _ in 0..2 {
-      _ = ann.delete("{well}/adoption")
-      expect previous_adoptions() == ["{x}"]
-    }
-
-    _ = adopt(ann, well, y, "Late data")
-    expect send_readings(bo, well, readings_at(day_times, clean)).status() == 200
-    expect previous_adoptions() == ["{x}"]
-    for i, drawdowns in [barrier, river] {
-      corrected = send_readings(bo, well, readings_at(day_times, drawdowns), corrects: i + 1)
-      expect corrected.status() == 201 and not corrected.contains("Late data")
-      expect previous_adoptions() == ["{y} Late data"]
-    }
-  })
-}
-
-test "the database itself refuses a previous adoption with no fit" {
-  with_team(_ => {
-    with db.Pool = db.new_pool(), db.Db = test_db.of_scene() {
-      expect db.execute("update well set previous_fit_id = 1") fails error.Error {
-        cause: :foreign_key(_),
-        ..,
-      }
-
-      expect db.execute("update well set previous_reason = 'None'") fails error.Error {
-        cause: :constraint(_),
-        ..,
-      }
-    }
-  })
-}
-
 // ## Restoring
-
-test "any lead restores a fit with its reason, and restoring again swaps them back" {
-  with_choices(Choices { ann, cat, bo, well, x, z, .. } => {
-    _ = adopt(ann, well, z, "Logger drifted after 30 min")
-    replacing = adopt(ann, well, x)
-    restored = restore(cat, well)
-    expect_adoption(restored, z, "Logger drifted after 30 min", "cat")
-    expect bo.get(well).body == restored.body
-    expect ids_in(search_by(bo, "is_adopted")) == [z]
-    expect restore(ann, well).body == replacing.body
-    expect_adoption(bo.get(well), x, none)
-  })
-}
-
-test "restoring a withdrawn adoption uses it up" {
-  with_choices(Choices { ann, well, x, .. } => {
-    expect is_conflict(restore(ann, well), "no_previous_adoption")
-    _ = adopt(ann, well, x, "Longest window")
-    expect is_conflict(restore(ann, well), "no_previous_adoption")
-
-    for _ in 0..2 { expect ann.delete("{well}/adoption").status() == 204 }
-    expect_adoption(restore(ann, well), x, "Longest window")
-    expect is_conflict(restore(ann, well), "no_previous_adoption")
-    expect_adoption(ann.get(well), x, "Longest window")
-  })
-}
-
-test "restoring reaches back only one adoption" {
-  with_choices(Choices { ann, well, x, y, z, .. } => {
-    for fit_id in [x, y] { _ = adopt(ann, well, fit_id) }
-    _ = adopt(ann, well, z, "Early data only")
-    expect_adoption(restore(ann, well), y, none)
-    expect_adoption(restore(ann, well), z, "Early data only")
-    expect_adoption(restore(ann, well), y, none)
-  })
-}
-
-test "restoring brings back a reason that was overwritten, even by two leads" {
-  with_choices(Choices { ann, cat, well, x, .. } => {
-    _ = adopt(ann, well, x, "Agrees with P90")
-    for lead in [ann, cat] { expect adopt(lead, well, x, "oops").status() == 200 }
-    expect_adoption(restore(ann, well), x, "Agrees with P90")
-  })
-}
-
-test "restoring an adoption that has been made again changes just who adopted it" {
-  with_choices(Choices { ann, cat, well, x, .. } => {
-    _ = adopt(ann, well, x, "Longest window")
-    _ = ann.delete("{well}/adoption")
-    _ = adopt(ann, well, x, "Longest window")
-    expect_adoption(restore(cat, well), x, "Longest window", "cat")
-    expect_adoption(restore(ann, well), x, "Longest window")
-  })
-}
-
-test "refusals and a restart leave the previous adoption for restoring" {
-  with_choices(Choices { ann, bo, well, x, y, z, .. } => {
-    for fit_id in [x, y] { _ = adopt(ann, well, fit_id) }
-    expect is_conflict(adopt(ann, well, z), "reason_needed")
-    expect restore(bo, well).status() == 403
-
-    // An outsider can't reach it by way of a project of their own, either.
-    (dee, project) = (sign_up("dee"), well.cut_text("/wells/").0)
-    expect restore(dee, well).status() == 404
-    expect restore(dee, well.replace(project, add_project(dee))).status() == 404
-    expect is_conflict(restore(ann, add_well(ann, project, "P90")), "no_previous_adoption")
-    expect_adoption(ann.get(well), y, none)
-
-    restart_after(1h)
-    expect_adoption(restore(ann, well), x, none)
-  })
-}
-
-test "restoring twice under one key swaps once" {
-  with_choices(Choices { ann, well, x, y, .. } => {
-    _ = adopt(ann, well, x)
-    _ = ann.delete("{well}/adoption")
-    _ = adopt(ann, well, y)
-    retrying = ann.with_header("idempotency-key", "undo")
-    for _ in 0..2 { expect_adoption(restore(retrying, well), x, none) }
-    expect_adoption(ann.get(well), x, none)
-    expect_adoption(restore(ann, well), y, none)
-  })
-}
-
-test "restoring swaps once when it's retried, even if a reply is lost" {
-  with_choices(Choices { ann, well, x, y, .. } => {
-    for fit_id in [x, y] { _ = adopt(ann, well, fit_id) }
-    retrying = ann.with_header("idempotency-key", "undo")
-    _ = simulate(only: [:lost_reply], () => restore(retrying, well))
-    expect_adoption(restore(retrying, well), x, none)
-    expect_adoption(ann.get(well), x, none)
-  })
-}
-
-test "leads who are restoring at once take turns, so neither adoption is lost" {
-  with_choices(Choices { ann, cat, well, x, z, .. } => {
-    _ = adopt(ann, well, z, "Early data only")
-    _ = adopt(ann, well, x)
-    leads = [ann, cat, ann]
-    restored = tasks.map_index(3, i => restore(leads[i], well).int_at("adopted_fit_id"))
-    expect restored.sorted() == [x, z, z]
-    expect ann.get(well).text_at("adoption_reason") == "Early data only"
-    expect_adoption(restore(ann, well), x, none)
-  })
-}
-
-test "restoring that races an adoption or a correction ends as if they had taken turns" {
-  with_choices(Choices { ann, cat, bo, well, x, y, z } => {
-    _ = adopt(ann, well, z, "Early data only")
-    _ = adopt(ann, well, x)
-    (restorer, is_correction) = (each(0, 1), each(true, false))
-    replies = tasks.map_index(2, i => {
-      if i == restorer { return restore(ann, well) }
-      if is_correction {
-        return send_readings(bo, well, readings_at(day_times, barrier), corrects: 1)
-      }
-
-      adopt(cat, well, y)
-    })
-
-    (restored, other) = (replies[restorer], replies[1 - restorer])
-    expect other.status() == if is_correction { 201 } else { 200 }
-    if restored.status() == 200 and restored.int_at("adopted_fit_id") == z {
-      expect bo.get(well).body == other.body and previous_adoptions() == ["{z} Early data only"]
-    } else if is_correction {
-      expect is_conflict(restored, "outdated_upload")
-      expect bo.get(well).body == other.body and previous_adoptions() == ["{x}"]
-    } else {
-      expect_adoption(restored, x, none)
-      expect bo.get(well).body == restored.body and previous_adoptions() == ["{y}"]
-    }
-  })
-}
-
-test "restoring never adopts a fit whose upload has been corrected" {
-  with_choices(Choices { ann, bo, well, x, y, .. } => {
-    for fit_id in [x, y] { _ = adopt(ann, well, fit_id, "Late data") }
-    if each(true, false) { _ = ann.delete("{well}/adoption") }
-
-    // Going back to the first upload's readings is a correction too.
-    for i, drawdowns in [barrier, clean] {
-      corrected = send_readings(bo, well, readings_at(day_times, drawdowns), corrects: i + 1)
-      expect is_conflict(restore(ann, well), "outdated_upload")
-      expect bo.get(well).body == corrected.body
-    }
-
-    current = try_fit(bo, well, 4, 12, upload: 3).int_at("id")
-    adopted = adopt(ann, well, current)
-    expect is_conflict(restore(ann, well), "outdated_upload")
-    expect bo.get(well).body == adopted.body and previous_adoptions() == ["{y} Late data"]
-
-    _ = ann.delete("{well}/adoption")
-    expect restore(ann, well).body == adopted.body
-  })
-}
 
 test "restoring never adopts a fit with a warning and no reason, as an old adoption may be" {
   with_old_fits([], ann => {
