@@ -1,6 +1,7 @@
 // Runs the real server beside a database, on a simulated network and clock. A file in scenes/ gets
 // these providers by saying `with main`.
 import keys { FakeKeys }
+import sql
 import server/db { Schema }
 import server/scenarios { kill, start, wait }
 import server/test_db
