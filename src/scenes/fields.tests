@@ -1,0 +1,77 @@
+// Inputs that several routes share: texts, and a list's parameters.
+import json
+import server/scenarios { anonymous }
+import ../main
+import ./helpers/requests {
+  add_project, add_well, adopt, comment, login, save_search, set_role, sign_up, try_fit,
+}
+import ./helpers/samples { upload_body }
+import ./helpers/teams { Team, with_team }
+
+with main
+
+test "a text may be as long as its limit, and no longer" {
+  with_team(Team { ann, bo, project, well } => {
+    fit_id = try_fit(bo, well, 4).int_at("id")
+    fit = "{project}/fits/{fit_id}"
+    for (extra, status) in [(1, 400), (0, 201)] {
+      name = "é".repeat(100 + extra)
+      well_body = json.object().text("name", name).text("aquifer", "Sand").finish()
+      expect bo.post("{project}/wells", well_body).status() == status
+      expect comment(bo, fit, "é".repeat(4000 + extra)).status() == status
+      expect adopt(ann, well, fit_id, "é".repeat(4000 + extra)).status()
+        == if extra == 0 { 200 } else { 400 }
+      expect save_search(bo, "Long", "is_adopted".pad_end(2000 + extra)).status() == status
+      expect anonymous().post("/accounts", login("a".repeat(64 + extra))).status() == status
+      expect anonymous().post("/accounts", login("cy", "kq7#vz2m"[extra..])).status() == status
+    }
+  })
+}
+
+test "every list but a search takes only after and limit" {
+  with_team(Team { ann, bo, project, well } => {
+    // Each list gets two items.
+    _ = add_project(ann, "Dalem")
+    _ = add_well(bo, project, "P90")
+    _ = bo.post("{well}/uploads", upload_body(slope: 0.6, corrects: 1))
+    ids = [4, 5].map(first => try_fit(bo, well, first, upload: 2).int_at("id"))
+    searches = ["All", "Again"].map(name => save_search(ann, name, "").int_at("id"))
+    fit = "{project}/fits/{ids[0]}"
+    outsiders = ["dan", "eve"].map(name => {
+      outsider = sign_up(name)
+      _ = set_role(ann, project, name, "analyst")
+      _ = set_role(outsider, add_project(outsider, name), "ann", "analyst")
+      _ = comment(bo, fit, "Ask {name}")
+      outsider
+    })
+
+    for list in [
+      "/projects",
+      "/invitations",
+      "/searches",
+      "/searches/{searches[0]}/fits",
+      "{project}/members",
+      "{project}/invitations",
+      "{project}/wells",
+      "{well}/uploads",
+      "{well}/fits",
+      "{fit}/comments",
+    ] {
+      (all, first) = (ann.get(list), ann.get("{list}?limit=1"))
+      rest = ann.get("{list}?limit=5&after={first.text_at("next")}")
+      expect first.json_at("items") == "[{all.json_at("items.0")}]"
+      expect rest.json_at("items") == "[{all.json_at("items.1")}]"
+
+      for name in ["aquifer", "warning_count", "filter", "sort", "Limit"] {
+        for query in ["{name}=Sand", "limit=1&{name}=0"] {
+          refused = ann.get("{list}?{query}")
+          expect refused.status() == 400 and refused.text_at("field") == name
+        }
+      }
+
+      if list.starts_with(project) {
+        expect outsiders[1].get("{list}?aquifer=Sand").status() == 404
+      }
+    }
+  })
+}
