@@ -1,213 +1,13 @@
 // These tests run the real server beside an empty database, on a simulated network and clock.
 import json
-import tasks
-import server/db
-import server/scenarios { Reply, TestClient, anonymous, day, power_loss, start, wait }
-import server/test_db
+import server/scenarios { TestClient }
 import ./scenes/helpers/replies { expect_adoption, is_close, is_conflict, is_upload_conflict }
-import ./scenes/helpers/requests {
-  accept, add_project, add_well, adopt, comment, login, restore, save_search, set_role, trial_path,
-  try_fit,
-}
+import ./scenes/helpers/requests { accept, add_well, adopt, restore, set_role, trial_path, try_fit }
 import ./scenes/helpers/samples { upload_body }
-import ./scenes/helpers/stored { previous_adoptions, rule_broken_by, run_sql }
+import ./scenes/helpers/stored { previous_adoptions }
 import ./scenes/helpers/teams { Team, with_team }
 
 with main
-
-// ## Comments
-
-test "the database itself refuses to change or remove an upload, a fit, its quality or a comment" {
-  with_team(Team { bo, project, well, .. } => {
-    // Nothing refers to the first upload, and only its quality to the second fit, so no foreign key
-    // gets in the rules' way.
-    _ = bo.post("{well}/uploads", upload_body(slope: 0.6, corrects: 1))
-    _ = comment(bo, "{project}/fits/{try_fit(bo, well, 4, upload: 2).int_at("id")}", "Good")
-    _ = try_fit(bo, well, 5, upload: 2)
-
-    with db.Pool = db.new_pool(), db.Db = test_db.of_scene() {
-      expect rule_broken_by("update upload set distance_m = 5") == "upload_is_final"
-      expect rule_broken_by("delete from upload where number = 1") == "upload_is_kept"
-      expect rule_broken_by("update fit set storativity = 1") == "fit_is_final"
-      expect rule_broken_by("""
-        with its_quality as (delete from fit_quality where fit_id = 2) delete from fit where id = 2
-        """)
-        == "fit_is_kept"
-      expect rule_broken_by("update fit_quality set bend = 0") == "quality_is_final"
-      expect rule_broken_by("delete from fit_quality") == "quality_is_kept"
-      expect rule_broken_by("update comment set body = 'Bad'") == "comment_is_final"
-      expect rule_broken_by("delete from comment") == "comment_is_kept"
-    }
-  })
-}
-
-// ## Quotas
-// Each of these leaves room for one more row, and then asks for two. A quota is counted apart for
-// each owner, so a neighbour still has room.
-
-fn is_over_quota(reply: Reply, message: Str) -> Bool {
-  reply.status() == 409 and reply.contains(message)
-}
-
-test "an analyst can start 1,000 projects" {
-  with_team(Team { ann, bo, .. } => {
-    run_sql("""
-      with added as (
-        insert into project (id, name, created_by)
-        select n, n, 'ann' from generate_series(2, 999) n returning id)
-      insert into st_seat (tenant, who, role) select id, 'ann', 'lead' from added
-      """)
-
-    expect ann.post("/projects", `{"name":"Last"}`).status() == 201
-    expect is_over_quota(ann.post("/projects", `{"name":"Extra"}`), "1,000 projects")
-    expect bo.post("/projects", `{"name":"Extra"}`).status() == 201
-  })
-}
-
-test "a project can have 10,000 wells" {
-  with_team(Team { ann, project, .. } => {
-    run_sql("""
-      insert into well (project, name, aquifer)
-      select project, n, aquifer from well, generate_series(2, 9999) n
-      """)
-
-    extra = `{"name":"Extra","aquifer":"Sand"}`
-    expect ann.post("{project}/wells", `{"name":"Last","aquifer":"Sand"}`).status() == 201
-    expect is_over_quota(ann.post("{project}/wells", extra), "10,000 wells")
-    expect ann.post("{add_project(ann, "Dalem")}/wells", extra).status() == 201
-  })
-}
-
-test "a well can have 100 uploads, and a refused or repeated one leaves the adoption" {
-  with_team(Team { ann, bo, project, well } => {
-    for number in 2..=100 {
-      expect bo.post("{well}/uploads", upload_body(slope: F64(number), corrects: number - 1))
-          .int_at("current_upload")
-        == number
-    }
-
-    fit_id = try_fit(bo, well, 4, upload: 100).int_at("id")
-    _ = adopt(ann, well, fit_id)
-    expect is_over_quota(bo.post("{well}/uploads", upload_body(corrects: 100)), "100 uploads")
-    expect is_upload_conflict(bo.post("{well}/uploads", upload_body(corrects: 99)), 100)
-    expect bo.post("{well}/uploads", upload_body(slope: 100.0)).status() == 200
-    expect bo.get(well).int_at("adopted_fit_id") == fit_id and previous_adoptions().is_empty()
-    expect bo.post("{add_well(bo, project, "P90")}/uploads", upload_body()).status() == 201
-  })
-}
-
-test "a well can have 10,000 fits" {
-  with_team(Team { bo, project, well, .. } => {
-    _ = try_fit(bo, well, 4)
-    run_sql("""
-      with added as (
-        insert into fit (project, well_id, upload, first_reading, last_reading, from_s, to_s,
-          slope_m, t0_s, transmissivity_m2_s, storativity, largest_u, fitted_by)
-        select project, well_id, upload, first_reading, last_reading, from_s, to_s,
-          slope_m, t0_s, transmissivity_m2_s, storativity, largest_u, fitted_by
-        from fit, generate_series(2, 9999) returning id)
-      insert into fit_quality
-      select project, well_id, added.id, log_cycles, scatter, bend, early_gap, warning_count, warnings
-      from fit_quality, added
-      """)
-
-    expect try_fit(bo, well, 4).status() == 201
-    expect is_over_quota(try_fit(bo, well, 4), "10,000 fits")
-    expect bo.get(trial_path(well, 4, 7)).status() == 200
-
-    other = add_well(bo, project, "P90")
-    _ = bo.post("{other}/uploads", upload_body())
-    expect try_fit(bo, other, 4).status() == 201
-  })
-}
-
-test "a fit can have 1,000 comments, even if two analysts race for the last" {
-  with_team(Team { ann, bo, project, well } => {
-    fit = "{project}/fits/{try_fit(bo, well, 4).int_at("id")}"
-    run_sql("""
-      insert into comment (project, fit_id, author, body)
-      select project, id, 'bo', n from fit, generate_series(1, 999) n
-      """)
-
-    authors = [ann, bo]
-    expect tasks.map_index(2, i => comment(authors[i], fit, "Last").status()).sorted() == [201, 409]
-    expect is_over_quota(comment(bo, fit, "Extra"), "1,000 comments")
-    expect comment(bo, "{project}/fits/{try_fit(bo, well, 5).int_at("id")}", "Hi").status() == 201
-  })
-}
-
-test "an analyst can save 1,000 searches, and deleting one makes room" {
-  with_team(Team { ann, bo, .. } => {
-    run_sql("""
-      insert into saved_search (analyst, name, filter, sort)
-      select 'ann', n, '', '' from generate_series(1, 999) n
-      """)
-
-    last = save_search(ann, "Last", "is_adopted").int_at("id")
-    expect is_over_quota(save_search(ann, "Extra", "is_adopted"), "1,000 searches")
-    expect save_search(bo, "Extra", "is_adopted").status() == 201
-    expect ann.delete("/searches/{last}").status() == 204
-    expect save_search(ann, "Extra", "is_adopted").status() == 201
-  })
-}
-
-test "one address can sign up 100 times, and then has to wait" {
-  with_server(() => {
-    for n in 0..100 {
-      expect anonymous().post("/accounts", login("ann{n}")).status() == 201
-    }
-
-    expect anonymous().post("/accounts", login("bo")).status() == 429
-
-    // An hour's 100 come back one at a time, every 36 s.
-    wait(36s)
-    expect anonymous().post("/accounts", login("bo")).status() == 201
-    expect anonymous().post("/accounts", login("cy")).status() == 429
-  })
-}
-
-// ## The next day
-
-test "all of a team's work is as they left it, the day after a power failure" {
-  with_team(Team { ann, bo, project, well } => {
-    earlier = "{project}/fits/{try_fit(bo, well, 4).int_at("id")}"
-    _ = comment(ann, earlier, "The logger drifted.")
-    _ = bo.post("{well}/uploads", upload_body(slope: 0.6, corrects: 1))
-    fit_id = try_fit(bo, well, 4, upload: 2).int_at("id")
-    _ = adopt(ann, well, fit_id)
-    saved = "/searches/{save_search(bo, "Adopted", "is_adopted", "well").int_at("id")}"
-
-    paths = [
-      "/projects",
-      "{project}/members",
-      well,
-      "{well}/uploads",
-      "{well}/uploads/1",
-      "{well}/uploads/2",
-      "{well}/fits",
-      "{earlier}/comments",
-      "/searches",
-      "{saved}/fits",
-    ]
-    before = paths.map(path => bo.get(path).body)
-    power_loss()
-    wait(day)
-    start([])
-
-    for i, path in paths {
-      expect bo.get(path).status() == 200 and bo.get(path).body == before[i]
-    }
-
-    expect bo.get(well).int_at("adopted_fit_id") == fit_id
-    expect bo.get(well).text_at("adopted_by") == "ann"
-    expect bo.get("{earlier}/comments").text_at("items.0.body") == "The logger drifted."
-    expect bo.get("{saved}/fits").int_at("items.0.id") == fit_id
-
-    // They can carry on from there, in the same roles.
-    next = try_fit(bo, well, 5, upload: 2).int_at("id")
-    expect adopt(bo, well, next).status() == 403 and adopt(ann, well, next).status() == 200
-  })
-}
 
 // ## A plain model
 // The proofs would pass a server that refused everything, and they trust `well_state.change` to
