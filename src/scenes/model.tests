@@ -1,17 +1,16 @@
-// These tests run the real server beside an empty database, on a simulated network and clock.
+// A plain model of uploads, fits and adoptions. The proofs would pass a server that refused
+// everything, and they trust `well_state.change` to load and save the right rows. This checks both,
+// on two wells, while Bo's role comes and goes.
 import json
 import server/scenarios { TestClient }
-import ./scenes/helpers/replies { expect_adoption, is_close, is_conflict, is_upload_conflict }
-import ./scenes/helpers/requests { accept, add_well, adopt, restore, set_role, trial_path, try_fit }
-import ./scenes/helpers/samples { upload_body }
-import ./scenes/helpers/stored { previous_adoptions }
-import ./scenes/helpers/teams { Team, with_team }
+import ../main { restart_after }
+import ./helpers/replies { expect_adoption, is_close, is_conflict, is_upload_conflict }
+import ./helpers/requests { accept, add_well, adopt, restore, set_role, trial_path, try_fit }
+import ./helpers/samples { upload_body }
+import ./helpers/stored { previous_adoptions }
+import ./helpers/teams { Team, with_team }
 
 with main
-
-// ## A plain model
-// The proofs would pass a server that refused everything, and they trust `well_state.change` to
-// load and save the right rows. This checks both, on two wells, while Bo's role comes and goes.
 
 type Person = ann | bo
 type Bore = p30 | p90
