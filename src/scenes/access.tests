@@ -5,10 +5,10 @@ import server/scenarios { TestClient, anonymous }
 import server/two_worlds
 import ../main { with_server }
 import ./helpers/requests {
-  add_colleague, add_project, add_well, adopt, comment, invitation_to, restore, save_search,
+  add_colleague, add_project, add_well, adopt, comment, invitation_to, restore, save_search, send,
   set_role, sign_up, trial_path, try_fit,
 }
-import ./helpers/samples { upload_body }
+import ./helpers/samples { on_line }
 import ./helpers/stored { run_sql }
 
 with main
@@ -26,7 +26,7 @@ fn set_up_team(name: Str) -> Customer {
   _ = set_role(spare, add_project(spare, "{name} other"), name, "analyst")
 
   well = add_well(analyst, project, "{name} well", "{name} aquifer")
-  _ = analyst.post("{well}/uploads", upload_body())
+  _ = send(analyst, well, on_line())
   _ = analyst.get(trial_path(well, 4, 7))
   fit_id = try_fit(analyst, well, 4).int_at("id")
   _ = adopt(lead, well, fit_id, "{name} reason")
@@ -78,7 +78,7 @@ test "no request makes the server fail or panic" (seed: request_search.Seed) {
 fn add_rival() -> TestClient {
   cy = sign_up("cy")
   well = add_well(cy, add_project(cy))
-  _ = cy.post("{well}/uploads", upload_body())
+  _ = send(cy, well, on_line())
   _ = try_fit(cy, well, 4)
   _ = save_search(cy, "Adopted", "is_adopted")
   cy
@@ -102,7 +102,7 @@ test "an outsider can't tell what a team has done" {
     _ = worlds.secretly(owner: ann, outsiders: [cy, anonymous()], () => {
       _ = set_role(ann, project, "dee", "analyst")
       well = add_well(ann, project, "P90", "Chalk")
-      _ = ann.post("{well}/uploads", upload_body(slope: 0.6))
+      _ = send(ann, well, on_line(slope: 0.6))
       fit_id = try_fit(ann, well, 4).int_at("id")
       _ = comment(ann, "{project}/fits/{fit_id}", "There's a boundary.")
       _ = save_search(ann, "Chalk", "is_adopted")

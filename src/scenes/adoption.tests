@@ -6,11 +6,9 @@ import server/db
 import server/test_db
 import ../main
 import ./helpers/replies { ids_in }
-import ./helpers/requests {
-  add_colleague, add_well, adopt, search_by, send_readings, trial_path, try_fit,
-}
-import ./helpers/samples { barrier, clean, day_times, readings_at, upload_body }
-import ./helpers/teams { Team, add_day_well, with_team }
+import ./helpers/requests { add_colleague, add_well, adopt, search_by, send, trial_path, try_fit }
+import ./helpers/samples { barrier, clean, on_line }
+import ./helpers/teams { Team, with_team }
 
 with main
 
@@ -32,7 +30,7 @@ test "only a lead adopts a fit, and it replaces the last" {
 test "another well's fit can't be adopted" {
   with_team(Team { ann, project, well, .. } => {
     other = add_well(ann, project, "P90")
-    _ = ann.post("{other}/uploads", upload_body())
+    _ = send(ann, other, on_line())
     expect adopt(ann, other, try_fit(ann, well, 4).int_at("id")).status() == 404
   })
 }
@@ -43,7 +41,7 @@ test "an adoption that races a correction never survives it" {
     adopter = each(0, 1)
     statuses = tasks.map_index(2, i => {
       if i == adopter { return adopt(ann, well, fit_id).status() }
-      bo.post("{well}/uploads", upload_body(slope: 0.6, corrects: 1)).status()
+      send(bo, well, on_line(slope: 0.6).correcting(1)).status()
     })
 
     expect statuses[1 - adopter] == 201 and statuses[adopter] is 200 | 409
@@ -54,7 +52,7 @@ test "an adoption that races a correction never survives it" {
 test "the database itself refuses an adopted fit from an earlier upload, or a reason for nothing" {
   with_team(Team { bo, well, .. } => {
     fit_id = try_fit(bo, well, 4).int_at("id")
-    _ = bo.post("{well}/uploads", upload_body(slope: 0.6, corrects: 1))
+    _ = send(bo, well, on_line(slope: 0.6).correcting(1))
     with db.Pool = db.new_pool(), db.Db = test_db.of_scene() {
       expect db.execute("update well set adopted_fit_id = {fit_id}") fails error.Error {
         cause: :foreign_key(_),
@@ -73,7 +71,7 @@ test "the database itself refuses an adopted fit from an earlier upload, or a re
 
 test "a fit with a warning needs a reason, and each adoption replaces the last one's" {
   with_team(team => {
-    (ann, well) = (team.ann, add_day_well(team, "C", clean))
+    (ann, well) = (team.ann, team.add_well_with("C", clean))
     [long, short] = [12, 6].map(last => try_fit(team.bo, well, 4, last).int_at("id"))
       else panic("there are two fits")
     first = adopt(ann, well, long)
@@ -105,7 +103,7 @@ test "a fit with a warning needs a reason, and each adoption replaces the last o
 
 test "a reason outlasts a repeated upload but not a correction, and other refusals come first" {
   with_team(team => {
-    (ann, bo, well) = (team.ann, team.bo, add_day_well(team, "D", barrier))
+    (ann, bo, well) = (team.ann, team.bo, team.add_well_with("D", barrier))
     _ = adopt(ann, team.well, try_fit(bo, team.well, 4).int_at("id"))
     (fit_id, reason) = (try_fit(bo, well, 9, 12).int_at("id"), "Only the late data are trusted")
     expect adopt(bo, well, fit_id).status() == 403
@@ -115,11 +113,10 @@ test "a reason outlasts a repeated upload but not a correction, and other refusa
     expect ids_in(search_by(bo, "is_adopted and warning_count > 0")) == [fit_id]
 
     tried = bo.get(trial_path(well, 9, 12))
-    expect send_readings(bo, well, readings_at(day_times, barrier)).text_at("adoption_reason")
-      == reason
+    expect send(bo, well, barrier).text_at("adoption_reason") == reason
     expect ann.patch(well, `{"aquifer":"Chalk"}`).text_at("adoption_reason") == reason
 
-    corrected = send_readings(bo, well, readings_at(day_times, [0.333] + barrier[1..]), corrects: 1)
+    corrected = send(bo, well, barrier.with_drawdown(1, 0.333).correcting(1))
     expect corrected.json_at("adopted_fit_id") == "null"
     expect corrected.json_at("adoption_reason") == "null"
     expect adopt(ann, well, fit_id).text_at("code") == "outdated_upload"
@@ -129,7 +126,7 @@ test "a reason outlasts a repeated upload but not a correction, and other refusa
 
 test "when leads adopt at once, the well shows one lead's fit with that lead's reason" {
   with_team(team => {
-    well = add_day_well(team, "C", clean)
+    well = team.add_well_with("C", clean)
     leads = [team.ann, add_colleague(team.ann, team.project, "cy", "lead"), team.ann]
     ids = [(4, 6), (4, 12), (5, 7)].map(
       ((first, last)) => try_fit(team.bo, well, first, last).int_at("id")

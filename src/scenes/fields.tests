@@ -3,9 +3,9 @@ import json
 import server/scenarios { anonymous }
 import ../main
 import ./helpers/requests {
-  add_project, add_well, adopt, comment, login, save_search, set_role, sign_up, try_fit,
+  add_project, add_well, adopt, comment, login, save_search, send, set_role, sign_up, try_fit,
 }
-import ./helpers/samples { upload_body }
+import ./helpers/samples { on_line }
 import ./helpers/teams { Team, with_team }
 
 with main
@@ -33,7 +33,7 @@ test "every list but a search takes only after and limit" {
     // Each list gets two items.
     _ = add_project(ann, "Dalem")
     _ = add_well(bo, project, "P90")
-    _ = bo.post("{well}/uploads", upload_body(slope: 0.6, corrects: 1))
+    _ = send(bo, well, on_line(slope: 0.6).correcting(1))
     ids = [4, 5].map(first => try_fit(bo, well, first, upload: 2).int_at("id"))
     searches = ["All", "Again"].map(name => save_search(ann, name, "").int_at("id"))
     fit = "{project}/fits/{ids[0]}"

@@ -1,16 +1,12 @@
 // Saving a window's fit, or rejecting it.
 import server/scenarios { Reply, day }
 import ../main { restart_after }
-import ../readings { Reading }
 import ./helpers/replies { expect_quality, ids_in, is_close, rounds_to }
-import ./helpers/requests {
-  add_well, adopt, save_search, search_by, send_readings, trial_path, try_fit,
-}
+import ./helpers/requests { add_well, adopt, save_search, search_by, send, trial_path, try_fit }
 import ./helpers/samples {
-  barrier, clean, day_times, drawdowns_a, drawdowns_b, mended, readings_at, river, times,
-  upload_body,
+  Reading, barrier, clean, on_line, recorded, river, theis_a, theis_b, times,
 }
-import ./helpers/teams { Team, add_day_well, add_theis_well, with_team }
+import ./helpers/teams { Team, with_team }
 
 with main
 
@@ -38,7 +34,7 @@ test "a window has to be a rising run of the current upload's readings" {
     expect try_fit(bo, well, 4, upload: 2).status() == 404
     expect try_fit(bo, add_well(bo, project, "P90"), 4).status() == 404
 
-    _ = bo.post("{well}/uploads", upload_body(slope: -0.5, corrects: 1))
+    _ = send(bo, well, on_line(slope: -0.5).correcting(1))
     expect try_fit(bo, well, 4).text_at("code") == "outdated_upload"
     expect try_fit(bo, well, 4, upload: 2).text_at("code") == "no_line"
   })
@@ -47,8 +43,8 @@ test "a window has to be a rising run of the current upload's readings" {
 test "the same readings in another order give the same line" {
   with_team(Team { bo, well, .. } => {
     before = try_fit(bo, well, 4)
-    _ = bo.post("{well}/uploads", upload_body(slope: 0.6, corrects: 1))
-    _ = bo.post("{well}/uploads", upload_body(times.reversed(), corrects: 2))
+    _ = send(bo, well, on_line(slope: 0.6).correcting(1))
+    _ = send(bo, well, on_line(times.reversed()).correcting(2))
     expect try_fit(bo, well, 4, upload: 3).json_at("line") == before.json_at("line")
 
     listed = bo.get("{well}/fits")
@@ -77,7 +73,7 @@ test "an early window is rejected, with the earliest point that can be kept" {
     expect rejected.int_at("earliest_kept.elapsed_s") == 600
     expect is_close(rejected, "earliest_kept.u", 0.009375)
 
-    _ = bo.post("{well}/uploads", upload_body(times[..3], corrects: 1))
+    _ = send(bo, well, on_line(times[..3]).correcting(1))
     expect try_fit(bo, well, 1, 3, upload: 2).json_at("earliest_kept") == "null"
     expect bo.get("{well}/fits").int_at("items.size") == 0
   })
@@ -85,7 +81,7 @@ test "an early window is rejected, with the earliest point that can be kept" {
 
 test "starting again at the earliest point that can be kept gives a fit" {
   with_team(team => {
-    (ann, well) = (team.ann, add_theis_well(team, "A", drawdowns_a))
+    (ann, well) = (team.ann, team.add_well_with("A", theis_a))
     rejected = try_fit(ann, well, 1, 10)
     expect rejected.status() == 422 and rejected.text_at("code") == "too_early"
 
@@ -103,7 +99,7 @@ test "starting again at the earliest point that can be kept gives a fit" {
 
 test "a rejection keeps the window's end if it can, or else tries the upload's" {
   with_team(team => {
-    (a, b) = (add_theis_well(team, "A", drawdowns_a), add_theis_well(team, "B", drawdowns_b))
+    (a, b) = (team.add_well_with("A", theis_a), team.add_well_with("B", theis_b))
     rejected = try_fit(team.ann, b, 1, 10)
     expect rejected.text_at("code") == "too_early" and rejected.json_at("earliest_kept") == "null"
 
@@ -118,16 +114,16 @@ test "a rejection keeps the window's end if it can, or else tries the upload's" 
 
 // ## Readings that go on after the pump stops
 
-const recovery_times: List<F64> = [
-  86_460.0, 86_700.0, 87_300.0, 90_000.0, 93_600.0, 100_800.0, 115_200.0, 172_800.0,
-]
-
-const recovery: List<F64> = [1.146, 0.9, 0.726, 0.512, 0.408, 0.309, 0.22, 0.11]
+// C's readings for the day after the pump stopped.
+const recovery: List<Reading> = recorded(
+  [86_460.0, 86_700.0, 87_300.0, 90_000.0, 93_600.0, 100_800.0, 115_200.0, 172_800.0],
+  [1.146, 0.9, 0.726, 0.512, 0.408, 0.309, 0.22, 0.11],
+).readings
 
 // Returns the window that's named in place of this one, having tried both and saved it.
 fn named_for(team: Team, sent: [Reading], first: Int, last: Int) -> (Int, Int) {
-  well = add_well(team.bo, team.project, "{sent.size} readings from {first} to {last}")
-  expect send_readings(team.bo, well, sent).status() == 201
+  name = "{sent.size} readings from {first} to {last}"
+  well = team.add_well_with(name, clean.with_readings(sent))
   rejected = try_fit(team.bo, well, first, last)
   expect rejected.status() == 422 and rejected.text_at("code") == "too_early"
   expect team.bo.get(trial_path(well, first, last)).body == rejected.body
@@ -141,7 +137,7 @@ fn named_for(team: Team, sent: [Reading], first: Int, last: Int) -> (Int, Int) {
 test "a rejection names a window that ends before a day of recovery" {
   with_team(Team { bo, project, .. } => {
     well = add_well(bo, project, "C")
-    _ = send_readings(bo, well, readings_at(day_times + recovery_times, clean + recovery))
+    _ = send(bo, well, clean.with_readings(clean.readings + recovery))
     rejected = try_fit(bo, well, 1, 5)
     expect rejected.status() == 422 and rejected.text_at("code") == "too_early"
     expect rejected.json_at("earliest_kept") != "null"
@@ -156,7 +152,7 @@ test "a rejection names a window that ends before a day of recovery" {
 
 test "a rejection tries the window's end, the latest greatest drawdown, and the upload's end" {
   with_team(team => {
-    recovering = readings_at(day_times + recovery_times, clean + recovery)
+    recovering = clean.readings + recovery
     expect named_for(team, recovering, 1, 8) == (4, 8)
     expect named_for(team, recovering[..15], 1, 5) == (4, 12)
 
@@ -164,7 +160,7 @@ test "a rejection tries the window's end, the latest greatest drawdown, and the 
     expect named_for(team, tied, 1, 5) == (4, 13)
 
     // This spike is the greatest drawdown, and comes before the window.
-    expect named_for(team, mended([(1, 2.0)]), 3, 5) == (4, 12)
+    expect named_for(team, clean.with_drawdown(1, 2.0).readings, 3, 5) == (4, 12)
   })
 }
 
@@ -172,8 +168,8 @@ test "a rejection tries the window's end, the latest greatest drawdown, and the 
 
 // Saves D's 9 to 12, C's 4 to 12, C's 4 to 6 and E's 4 to 12, and returns the replies.
 fn save_day_fits(team: Team) -> List<Reply> {
-  (c, d) = (add_day_well(team, "C", clean), add_day_well(team, "D", barrier))
-  [(d, 9, 12), (c, 4, 12), (c, 4, 6), (add_day_well(team, "E", river), 4, 12)].map(
+  (c, d) = (team.add_well_with("C", clean), team.add_well_with("D", barrier))
+  [(d, 9, 12), (c, 4, 12), (c, 4, 6), (team.add_well_with("E", river), 4, 12)].map(
     ((well, first, last)) => try_fit(team.bo, well, first, last)
   )
 }

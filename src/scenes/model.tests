@@ -5,8 +5,8 @@ import json
 import server/scenarios { TestClient }
 import ../main { restart_after }
 import ./helpers/replies { expect_adoption, is_close, is_conflict, is_upload_conflict }
-import ./helpers/requests { accept, add_well, adopt, restore, set_role, trial_path, try_fit }
-import ./helpers/samples { upload_body }
+import ./helpers/requests { accept, add_well, adopt, restore, send, set_role, trial_path, try_fit }
+import ./helpers/samples { on_line }
 import ./helpers/stored { previous_adoptions }
 import ./helpers/teams { Team, with_team }
 
@@ -81,8 +81,8 @@ fn Model.take_step(edit self, team: Team, step: Step) {
       refusal = @refusal(who)
       edit well = @wells[Int(bore)]
       expected = refusal else if well.number(named) == well.number(:current) { 201 } else { 409 }
-      body = upload_body(model_times, slope_for(bore, well.uploads + 1), well.number(named))
-      reply = team.client(who).post("{well.path}/uploads", body)
+      sent = on_line(model_times, slope_for(bore, well.uploads + 1))
+      reply = send(team.client(who), well.path, sent.correcting(well.number(named)))
       expect reply.status() == expected
       if expected == 409 { expect is_upload_conflict(reply, well.uploads) }
       if expected == 201 {
@@ -92,8 +92,9 @@ fn Model.take_step(edit self, team: Team, step: Step) {
     }
     :repeat_upload(who, bore, named) => {
       well = @wells[Int(bore)]
-      body = upload_body(model_times.reversed(), slope_for(bore, well.uploads), well.number(named))
-      expect team.client(who).post("{well.path}/uploads", body).status() == (@refusal(who) else 200)
+      sent = on_line(model_times.reversed(), slope_for(bore, well.uploads))
+      reply = send(team.client(who), well.path, sent.correcting(well.number(named)))
+      expect reply.status() == (@refusal(who) else 200)
     }
     :fit(who, bore, is_early, is_outdated, is_short) => {
       well = @wells[Int(bore)]

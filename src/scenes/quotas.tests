@@ -5,9 +5,9 @@ import server/scenarios { Reply, anonymous, wait }
 import ../main { with_server }
 import ./helpers/replies { is_upload_conflict }
 import ./helpers/requests {
-  add_project, add_well, adopt, comment, login, save_search, trial_path, try_fit,
+  add_project, add_well, adopt, comment, login, save_search, send, trial_path, try_fit,
 }
-import ./helpers/samples { upload_body }
+import ./helpers/samples { on_line }
 import ./helpers/stored { previous_adoptions, run_sql }
 import ./helpers/teams { Team, with_team }
 
@@ -49,18 +49,18 @@ test "a project can have 10,000 wells" {
 test "a well can have 100 uploads, and a refused or repeated one leaves the adoption" {
   with_team(Team { ann, bo, project, well } => {
     for number in 2..=100 {
-      expect bo.post("{well}/uploads", upload_body(slope: F64(number), corrects: number - 1))
+      expect send(bo, well, on_line(slope: F64(number)).correcting(number - 1))
           .int_at("current_upload")
         == number
     }
 
     fit_id = try_fit(bo, well, 4, upload: 100).int_at("id")
     _ = adopt(ann, well, fit_id)
-    expect is_over_quota(bo.post("{well}/uploads", upload_body(corrects: 100)), "100 uploads")
-    expect is_upload_conflict(bo.post("{well}/uploads", upload_body(corrects: 99)), 100)
-    expect bo.post("{well}/uploads", upload_body(slope: 100.0)).status() == 200
+    expect is_over_quota(send(bo, well, on_line().correcting(100)), "100 uploads")
+    expect is_upload_conflict(send(bo, well, on_line().correcting(99)), 100)
+    expect send(bo, well, on_line(slope: 100.0)).status() == 200
     expect bo.get(well).int_at("adopted_fit_id") == fit_id and previous_adoptions().is_empty()
-    expect bo.post("{add_well(bo, project, "P90")}/uploads", upload_body()).status() == 201
+    expect send(bo, add_well(bo, project, "P90"), on_line()).status() == 201
   })
 }
 
@@ -84,7 +84,7 @@ test "a well can have 10,000 fits" {
     expect bo.get(trial_path(well, 4, 7)).status() == 200
 
     other = add_well(bo, project, "P90")
-    _ = bo.post("{other}/uploads", upload_body())
+    _ = send(bo, other, on_line())
     expect try_fit(bo, other, 4).status() == 201
   })
 }

@@ -6,9 +6,9 @@ import server/test_db
 import ../main { restart_after }
 import ./helpers/replies { expect_adoption, ids_in, is_conflict }
 import ./helpers/requests {
-  add_project, add_well, adopt, restore, search_by, send_readings, sign_up, try_fit,
+  add_project, add_well, adopt, restore, search_by, send, sign_up, try_fit,
 }
-import ./helpers/samples { barrier, clean, day_times, readings_at, river }
+import ./helpers/samples { barrier, clean, river }
 import ./helpers/stored { previous_adoptions }
 import ./helpers/teams { Choices, with_choices, with_team }
 
@@ -34,10 +34,10 @@ test "a well keeps the last adoption that was replaced or withdrawn, and doesn't
     }
 
     _ = adopt(ann, well, y, "Late data")
-    expect send_readings(bo, well, readings_at(day_times, clean)).status() == 200
+    expect send(bo, well, clean).status() == 200
     expect previous_adoptions() == ["{x}"]
-    for i, drawdowns in [barrier, river] {
-      corrected = send_readings(bo, well, readings_at(day_times, drawdowns), corrects: i + 1)
+    for i, upload in [barrier, river] {
+      corrected = send(bo, well, upload.correcting(i + 1))
       expect corrected.status() == 201 and not corrected.contains("Late data")
       expect previous_adoptions() == ["{y} Late data"]
     }
@@ -140,8 +140,8 @@ test "restoring never adopts a fit whose upload has been corrected" {
     if each(true, false) { _ = ann.delete("{well}/adoption") }
 
     // Going back to the first upload's readings is a correction too.
-    for i, drawdowns in [barrier, clean] {
-      corrected = send_readings(bo, well, readings_at(day_times, drawdowns), corrects: i + 1)
+    for i, upload in [barrier, clean] {
+      corrected = send(bo, well, upload.correcting(i + 1))
       expect is_conflict(restore(ann, well), "outdated_upload")
       expect bo.get(well).body == corrected.body
     }
@@ -199,9 +199,7 @@ test "restoring that races an adoption or a correction ends as if they had taken
     (restorer, is_correction) = (each(0, 1), each(true, false))
     replies = tasks.map_index(2, i => {
       if i == restorer { return restore(ann, well) }
-      if is_correction {
-        return send_readings(bo, well, readings_at(day_times, barrier), corrects: 1)
-      }
+      if is_correction { return send(bo, well, barrier.correcting(1)) }
 
       adopt(cat, well, y)
     })

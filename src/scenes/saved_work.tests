@@ -3,8 +3,8 @@ import server/db
 import server/scenarios { day, power_loss, start, wait }
 import server/test_db
 import ../main
-import ./helpers/requests { adopt, comment, save_search, try_fit }
-import ./helpers/samples { upload_body }
+import ./helpers/requests { adopt, comment, save_search, send, try_fit }
+import ./helpers/samples { on_line }
 import ./helpers/stored { rule_broken_by }
 import ./helpers/teams { Team, with_team }
 
@@ -14,7 +14,7 @@ test "all of a team's work is as they left it, the day after a power failure" {
   with_team(Team { ann, bo, project, well } => {
     earlier = "{project}/fits/{try_fit(bo, well, 4).int_at("id")}"
     _ = comment(ann, earlier, "The logger drifted.")
-    _ = bo.post("{well}/uploads", upload_body(slope: 0.6, corrects: 1))
+    _ = send(bo, well, on_line(slope: 0.6).correcting(1))
     fit_id = try_fit(bo, well, 4, upload: 2).int_at("id")
     _ = adopt(ann, well, fit_id)
     saved = "/searches/{save_search(bo, "Adopted", "is_adopted", "well").int_at("id")}"
@@ -55,7 +55,7 @@ test "the database itself refuses to change or remove an upload, a fit, its qual
   with_team(Team { bo, project, well, .. } => {
     // Nothing refers to the first upload, and only its quality to the second fit, so no foreign key
     // gets in the rules' way.
-    _ = bo.post("{well}/uploads", upload_body(slope: 0.6, corrects: 1))
+    _ = send(bo, well, on_line(slope: 0.6).correcting(1))
     _ = comment(bo, "{project}/fits/{try_fit(bo, well, 4, upload: 2).int_at("id")}", "Good")
     _ = try_fit(bo, well, 5, upload: 2)
 

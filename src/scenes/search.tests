@@ -3,9 +3,9 @@ import json
 import ../main { with_server }
 import ./helpers/replies { fits_in, wells_in }
 import ./helpers/requests {
-  add_colleague, add_project, add_well, adopt, save_search, search_by, sign_up, try_fit,
+  add_colleague, add_project, add_well, adopt, save_search, search_by, send, sign_up, try_fit,
 }
-import ./helpers/samples { times, upload_body }
+import ./helpers/samples { on_line, times }
 import ./helpers/teams { Team, with_team }
 
 with main
@@ -17,7 +17,7 @@ fn add_three_fits(team: Team) {
   other = add_project(team.ann, "Dalem")
   for (name, slope) in [("C1", 0.1), ("C2", 2.0)] {
     well = add_well(team.ann, other, name, "Chalk")
-    _ = team.ann.post("{well}/uploads", upload_body(slope: slope))
+    _ = send(team.ann, well, on_line(slope: slope))
     _ = try_fit(team.ann, well, 4)
   }
 }
@@ -26,12 +26,9 @@ fn add_three_fits(team: Team) {
 fn add_varied_fits(team: Team) -> List<Map<Text, Text>> {
   add_three_fits(team)
   well = add_well(team.bo, team.project, "P90")
-  _ = team.bo.post("{well}/uploads", upload_body(slope: 0.7))
+  _ = send(team.bo, well, on_line(slope: 0.7))
   _ = try_fit(team.bo, well, 5)
-  _ = team.bo.post(
-    "{well}/uploads",
-    upload_body(times + [9000.5], corrects: 1).replace(":50,", ":9e5,"),
-  )
+  _ = send(team.bo, well, on_line(times + [9000.5]).with_distance(9e5).correcting(1))
   _ = try_fit(team.bo, well, 6, 8, upload: 2)
   fits_in(team.ann.get("/fits"))
 }

@@ -1,16 +1,16 @@
 // Trying a window without saving it.
 import ../main
 import ./helpers/replies { expect_quality, is_close, rounds_to }
-import ./helpers/requests { add_project, add_well, send_readings, sign_up, trial_path, try_fit }
-import ./helpers/samples { barrier, clean, day_times, readings_at }
-import ./helpers/teams { Team, add_day_well, with_team }
+import ./helpers/requests { add_project, add_well, send, sign_up, trial_path, try_fit }
+import ./helpers/samples { barrier, clean, day_times, recorded }
+import ./helpers/teams { Team, with_team }
 
 with main
 
 test "a trial shows a window's line, quality and residuals, and saves nothing" {
   with_team(Team { bo, project, .. } => {
     well = add_well(bo, project, "H")
-    _ = send_readings(bo, well, readings_at([100_000.0, 1000.0, 10_000.0], [2.5, 1.5, 1.8]))
+    _ = send(bo, well, recorded([100_000.0, 1000.0, 10_000.0], [2.5, 1.5, 1.8]))
     tried = bo.get(trial_path(well, 1, 3))
     expect tried.status() == 200 and is_close(tried, "line.slope_m", 0.5)
     expect_quality(tried, [2.0, 0.189, 0.8, 0.133], ["scattered", "bent", "misses_early"])
@@ -31,7 +31,7 @@ test "a trial shows a window's line, quality and residuals, and saves nothing" {
 
 test "a trial shows the readings before its window, even once the upload is corrected" {
   with_team(team => {
-    (bo, well) = (team.bo, add_day_well(team, "D", barrier))
+    (bo, well) = (team.bo, team.add_well_with("D", barrier))
     tried = bo.get(trial_path(well, 9, 12))
     expect tried.int_at("readings.size") == 12
     expect rounds_to(tried, "readings.0.residual_m", 0.627)
@@ -45,7 +45,7 @@ test "a trial shows the readings before its window, even once the upload is corr
       expect saved.json_at(part) == tried.json_at(part)
     }
 
-    expect send_readings(bo, well, readings_at(day_times, clean), corrects: 1).status() == 201
+    expect send(bo, well, clean.correcting(1)).status() == 201
     expect bo.get(trial_path(well, 9, 12)).body == tried.body
     expect bo.get(trial_path(well, 9, 12, upload: 2)).json_at("quality.warnings") == "[]"
   })
@@ -53,12 +53,13 @@ test "a trial shows the readings before its window, even once the upload is corr
 
 test "a trial is rejected just as saving its window is" {
   with_team(team => {
-    (bo, well) = (team.bo, add_day_well(team, "D", barrier))
+    (bo, well) = (team.bo, team.add_well_with("D", barrier))
     named = bo.get(trial_path(well, 4, 12))
     expect named.int_at("earliest_kept.number") == 9
     expect named.int_at("earliest_kept.last_reading") == 12
 
-    falling = add_day_well(team, "F", barrier.reversed())
+    backwards = barrier.readings.map(reading => reading.drawdown_m).reversed()
+    falling = team.add_well_with("F", recorded(day_times, backwards))
     for (to, first, last, code) in [
       (well, 4, 12, "too_early"),
       (well, 12, 9, "too_short"),

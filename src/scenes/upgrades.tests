@@ -9,17 +9,13 @@ import ../main { restart_after, with_server_on }
 import ./helpers/replies {
   expect_adoption, expect_quality, ids_in, is_conflict, is_wrong_unit, rounds_to,
 }
-import ./helpers/requests {
-  accept, adopt, restore, search_by, send_rate, send_readings, sign_up, trial_path, try_fit,
-}
-import ./helpers/samples { barrier, clean, day_times, readings_at, river }
+import ./helpers/requests { accept, adopt, restore, search_by, send, sign_up, trial_path, try_fit }
+import ./helpers/samples { Upload, barrier, clean, river }
 import ./helpers/stored { previous_adoptions, rule_broken_by }
 
 with main
 
-fn stored_series(drawdowns: [F64]) -> Text {
-  json.object().put("readings", readings_at(day_times, drawdowns)).finish()
-}
+fn stored_series(upload: Upload) -> Text { json.object().put("readings", upload.readings).finish() }
 
 const old_project = "/projects/tenant:1"
 
@@ -99,9 +95,9 @@ test "an old upload with a rate over 1 is still shown, tried, fitted, adopted an
     }
 
     expect_adoption(adopt(ann, well, saved.int_at("id")), saved.int_at("id"), none)
-    expect is_wrong_unit(send_rate(ann, well, 10.0))
+    expect is_wrong_unit(send(ann, well, clean.with_rate(10.0)))
     expect_adoption(ann.get(well), saved.int_at("id"), none)
-    expect send_rate(ann, well, 0.01, corrects: 1).status() == 201
+    expect send(ann, well, clean.with_rate(0.01).correcting(1)).status() == 201
   })
 }
 
@@ -202,7 +198,7 @@ test "an old adoption stands with no reason, but isn't made again without one" {
 
     refused = adopt(ann, well, 1)
     expect refused.status() == 409 and refused.text_at("code") == "reason_needed"
-    expect send_readings(ann, well, readings_at(day_times, river)).body == before.body
+    expect send(ann, well, river).body == before.body
     expect ann.patch(well, `{"aquifer":"Gravel"}`).body == before.body.replace("Sand", "Gravel")
     expect adopt(ann, well, 1, "Nothing better").text_at("adoption_reason") == "Nothing better"
   })

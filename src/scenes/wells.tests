@@ -4,10 +4,10 @@ import tasks
 import ../main { with_server }
 import ./helpers/replies { wells_in }
 import ./helpers/requests {
-  add_colleague, add_project, add_well, adopt, search_by, send_readings, sign_up, try_fit,
+  add_colleague, add_project, add_well, adopt, search_by, send, sign_up, try_fit,
 }
-import ./helpers/samples { drawdowns_a, theis_readings, upload_body }
-import ./helpers/teams { Team, add_theis_well, with_team }
+import ./helpers/samples { on_line, theis_a }
+import ./helpers/teams { Team, with_team }
 
 with main
 
@@ -29,9 +29,9 @@ test "a project's wells are shared, and each has a name of its own" {
 
 test "a well's fits follow its new aquifer and name, and nothing else changes" {
   with_team(team => {
-    (ann, well) = (team.ann, add_theis_well(team, "A", drawdowns_a, "Chalk "))
+    (ann, well) = (team.ann, team.add_well_with("A", theis_a, "Chalk "))
     _ = try_fit(ann, well, 7, 10)
-    _ = send_readings(ann, well, theis_readings(drawdowns_a), 31.0, corrects: 1)
+    _ = send(ann, well, theis_a.with_distance(31.0).correcting(1))
     _ = adopt(ann, well, try_fit(ann, well, 7, 10, upload: 2).int_at("id"))
     paths = [well, "{well}/uploads", "{well}/fits", "{team.project}/wells", team.well]
     before = paths.map(path => ann.get(path).body)
@@ -82,7 +82,7 @@ test "edits that race each other and an upload lose nothing, and a name goes to 
       0 => ann.patch(well, `{"name":"P1"}`).status()
       1 => ann.patch(other, `{"name":"P1"}`).status()
       2 => ann.patch(well, `{"aquifer":"Chalk"}`).status()
-      else => bo.post("{well}/uploads", upload_body(slope: 0.6, corrects: 1)).status()
+      else => send(bo, well, on_line(slope: 0.6).correcting(1)).status()
     })
 
     expect statuses[..2].sorted() == [200, 409] and statuses[2..] == [200, 201]

@@ -1,8 +1,7 @@
 // The requests that scenes of several subjects send.
 import json
 import server/scenarios { Reply, TestClient, anonymous, as_user }
-import /src/readings { Reading }
-import ./samples { mended }
+import ./samples { Upload }
 
 // ## Accounts
 
@@ -58,24 +57,8 @@ pub fn add_well(
   "{project}/wells/{analyst.post("{project}/wells", body).int_at("id")}"
 }
 
-pub fn send_readings(
-  analyst: TestClient,
-  well: Str,
-  sent: [Reading],
-  distance: F64 = 30.0,
-  corrects: Int? = none,
-) -> Reply {
-  var body = json.object().put("pumping_rate_m3_s", 0.01).put("distance_m", distance)
-  if corrects is some(number) { body = body.int("corrects", number) }
-  analyst.post("{well}/uploads", body.put("readings", sent).finish())
-}
-
-pub fn send_rate(analyst: TestClient, well: Str, rate: F64, corrects: Int? = none) -> Reply {
-  body = json.object().put("pumping_rate_m3_s", rate).put("distance_m", 30.0)
-  analyst.post(
-    "{well}/uploads",
-    body.put("readings", mended([])).put("corrects", corrects).finish(),
-  )
+pub fn send(analyst: TestClient, well: Str, upload: Upload) -> Reply {
+  analyst.post("{well}/uploads", json.encode(upload))
 }
 
 // ## Fits and adoptions
