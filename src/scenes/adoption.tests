@@ -2,12 +2,11 @@
 import error
 import json
 import tasks
-import server/db
-import server/test_db
 import ../main
 import ./helpers/replies { ids_in }
 import ./helpers/requests { add_colleague, add_well, adopt, search_by, send, trial_path, try_fit }
 import ./helpers/samples { barrier, clean, on_line }
+import ./helpers/stored { run_sql }
 import ./helpers/teams { Team, with_team }
 
 with main
@@ -53,16 +52,14 @@ test "the database itself refuses an adopted fit from an earlier upload, or a re
   with_team(Team { bo, well, .. } => {
     fit_id = try_fit(bo, well, 4).int_at("id")
     _ = send(bo, well, on_line(slope: 0.6).correcting(1))
-    with db.Pool = db.new_pool(), db.Db = test_db.of_scene() {
-      expect db.execute("update well set adopted_fit_id = {fit_id}") fails error.Error {
-        cause: :foreign_key(_),
-        ..,
-      }
+    expect run_sql("update well set adopted_fit_id = {fit_id}") fails error.Error {
+      cause: :foreign_key(_),
+      ..,
+    }
 
-      expect db.execute("update well set adoption_reason = 'None'") fails error.Error {
-        cause: :constraint(_),
-        ..,
-      }
+    expect run_sql("update well set adoption_reason = 'None'") fails error.Error {
+      cause: :constraint(_),
+      ..,
     }
   })
 }

@@ -1,9 +1,7 @@
 // How someone joins a project, and when an invitation ends.
 import json
 import tasks
-import server/db
 import server/scenarios { Reply, TestClient }
-import server/test_db
 import ../access { Role }
 import ../main { with_server }
 import ./helpers/replies { wells_in }
@@ -186,12 +184,10 @@ test "leading again revives no invitation, and whoever has accepted stays" {
 
 test "the database itself refuses an invitation whose sender isn't a lead" {
   with_invitation(_ => {
-    with db.Pool = db.new_pool(), db.Db = test_db.of_scene() {
-      rule = "invitation_is_from_lead"
-      expect rule_broken_by("delete from st_seat where who = 'cat'") == rule
-      expect rule_broken_by("update st_seat set role = 'analyst' where who = 'cat'") == rule
-      expect rule_broken_by("update invitation set invited_by = 'bo'") == rule
-    }
+    rule = "invitation_is_from_lead"
+    expect rule_broken_by("delete from st_seat where who = 'cat'") == rule
+    expect rule_broken_by("update st_seat set role = 'analyst' where who = 'cat'") == rule
+    expect rule_broken_by("update invitation set invited_by = 'bo'") == rule
   })
 }
 

@@ -1,15 +1,13 @@
 // A well's previous adoption, and bringing it back.
 import error
 import tasks
-import server/db
-import server/test_db
 import ../main { restart_after }
 import ./helpers/replies { expect_adoption, ids_in, is_conflict }
 import ./helpers/requests {
   add_project, add_well, adopt, restore, search_by, send, sign_up, try_fit,
 }
 import ./helpers/samples { barrier, clean, river }
-import ./helpers/stored { previous_adoptions }
+import ./helpers/stored { previous_adoptions, run_sql }
 import ./helpers/teams { Choices, with_choices, with_team }
 
 with main
@@ -46,16 +44,14 @@ test "a well keeps the last adoption that was replaced or withdrawn, and doesn't
 
 test "the database itself refuses a previous adoption with no fit" {
   with_team(_ => {
-    with db.Pool = db.new_pool(), db.Db = test_db.of_scene() {
-      expect db.execute("update well set previous_fit_id = 1") fails error.Error {
-        cause: :foreign_key(_),
-        ..,
-      }
+    expect run_sql("update well set previous_fit_id = 1") fails error.Error {
+      cause: :foreign_key(_),
+      ..,
+    }
 
-      expect db.execute("update well set previous_reason = 'None'") fails error.Error {
-        cause: :constraint(_),
-        ..,
-      }
+    expect run_sql("update well set previous_reason = 'None'") fails error.Error {
+      cause: :constraint(_),
+      ..,
     }
   })
 }

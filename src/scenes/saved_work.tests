@@ -1,7 +1,5 @@
 // What a team has saved is never changed or lost.
-import server/db
 import server/scenarios { day, power_loss, start, wait }
-import server/test_db
 import ../main
 import ./helpers/requests { adopt, comment, save_search, send, try_fit }
 import ./helpers/samples { on_line }
@@ -59,18 +57,16 @@ test "the database itself refuses to change or remove an upload, a fit, its qual
     _ = comment(bo, "{project}/fits/{try_fit(bo, well, 4, upload: 2).int_at("id")}", "Good")
     _ = try_fit(bo, well, 5, upload: 2)
 
-    with db.Pool = db.new_pool(), db.Db = test_db.of_scene() {
-      expect rule_broken_by("update upload set distance_m = 5") == "upload_is_final"
-      expect rule_broken_by("delete from upload where number = 1") == "upload_is_kept"
-      expect rule_broken_by("update fit set storativity = 1") == "fit_is_final"
-      expect rule_broken_by("""
-        with its_quality as (delete from fit_quality where fit_id = 2) delete from fit where id = 2
-        """)
-        == "fit_is_kept"
-      expect rule_broken_by("update fit_quality set bend = 0") == "quality_is_final"
-      expect rule_broken_by("delete from fit_quality") == "quality_is_kept"
-      expect rule_broken_by("update comment set body = 'Bad'") == "comment_is_final"
-      expect rule_broken_by("delete from comment") == "comment_is_kept"
-    }
+    expect rule_broken_by("update upload set distance_m = 5") == "upload_is_final"
+    expect rule_broken_by("delete from upload where number = 1") == "upload_is_kept"
+    expect rule_broken_by("update fit set storativity = 1") == "fit_is_final"
+    expect rule_broken_by("""
+      with its_quality as (delete from fit_quality where fit_id = 2) delete from fit where id = 2
+      """)
+      == "fit_is_kept"
+    expect rule_broken_by("update fit_quality set bend = 0") == "quality_is_final"
+    expect rule_broken_by("delete from fit_quality") == "quality_is_kept"
+    expect rule_broken_by("update comment set body = 'Bad'") == "comment_is_final"
+    expect rule_broken_by("delete from comment") == "comment_is_kept"
   })
 }

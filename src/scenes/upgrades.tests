@@ -179,14 +179,12 @@ test "every old fit gains a quality at startup, however many there are" {
 
 test "the database itself refuses a fit with no quality, as an older build would save it" {
   with_old_fits([], _ => {
-    with db.Pool = db.new_pool(), db.Db = test_db.of_scene() {
-      expect rule_broken_by("""
-        insert into fit (project, well_id, upload, first_reading, last_reading, from_s, to_s,
-          slope_m, t0_s, transmissivity_m2_s, storativity, largest_u, fitted_by)
-        values ('tenant:1', 1, 1, 9, 12, 1, 1, 1, 1, 1, 1, 0, 'ann')
-        """)
-        == "fit_has_quality"
-    }
+    expect rule_broken_by("""
+      insert into fit (project, well_id, upload, first_reading, last_reading, from_s, to_s,
+        slope_m, t0_s, transmissivity_m2_s, storativity, largest_u, fitted_by)
+      values ('tenant:1', 1, 1, 9, 12, 1, 1, 1, 1, 1, 1, 0, 'ann')
+      """)
+      == "fit_has_quality"
   })
 }
 

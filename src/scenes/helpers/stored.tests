@@ -9,7 +9,7 @@ pub fn run_sql(statement: sql.Statement) {
 }
 
 pub fn rule_broken_by(statement: sql.Statement) -> Text {
-  _ = db.execute(statement) catch error.Error(e) { return "{e.log_tag()}" }
+  run_sql(statement) catch error.Error(e) { return "{e.log_tag()}" }
   "none"
 }
 
