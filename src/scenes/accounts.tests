@@ -111,6 +111,16 @@ test "signing in takes the right password, and signing out ends just that sessio
   })
 }
 
+test "an analyst stays signed in at 20 places, and another sign-in ends one" {
+  with_server(() => {
+    for (name, sign_ins, status) in [("dan", 19, 200), ("eve", 20, 401)] {
+      first = sign_up(name)
+      for _ in 0..sign_ins { expect sign_in(name).status() == 201 }
+      expect first.get("/projects").status() == status
+    }
+  })
+}
+
 test "a session outlasts a long weekend, but not an idle week" {
   with_server(() => {
     (ann, bo) = (sign_up("ann"), sign_up("bo"))

@@ -3,7 +3,8 @@ import json
 import server/scenarios { anonymous }
 import ../main
 import ./helpers/requests {
-  add_project, add_well, adopt, comment, login, save_search, send, set_role, sign_up, try_fit,
+  add_project, add_well, adopt, comment, login, save_search, send, set_role, sign_up, trial_path,
+  try_fit,
 }
 import ./helpers/samples { on_line }
 import ./helpers/teams { Team, with_team }
@@ -72,6 +73,37 @@ test "every list but a search takes only after and limit" {
       if list.starts_with(project) {
         expect outsiders[1].get("{list}?aquifer=Sand").status() == 404
       }
+    }
+  })
+}
+
+test "an unknown parameter is refused before a missing row is" {
+  with_team(Team { bo, project, well, .. } => {
+    for path in [
+      "{project}/wells/99/fits",
+      "{project}/wells/99/uploads",
+      "{project}/fits/99/comments",
+      trial_path(well, 4, 12, upload: 9),
+    ] {
+      expect bo.get(path).status() == 404
+      refused = bo.get(if path.contains("?") { "{path}&x=1" } else { "{path}?x=1" })
+      expect refused.status() == 400 and refused.text_at("field") == "x"
+    }
+  })
+}
+
+test "a page has up to 100 items, and a limit has to be 1 to 100" {
+  with_team(Team { ann, project, .. } => {
+    for n in 0..100 { _ = add_well(ann, project, "Well {n}") }
+    for query in ["", "?limit=100"] {
+      page = ann.get("{project}/wells{query}")
+      expect page.int_at("items.size") == 100
+      expect ann.get("{project}/wells?after={page.text_at("next")}").int_at("items.size") == 1
+    }
+
+    for limit in [0, 101] {
+      refused = ann.get("{project}/wells?limit={limit}")
+      expect refused.status() == 400 and refused.text_at("field") == "limit"
     }
   })
 }

@@ -1,12 +1,12 @@
 // Saving a window's fit, or rejecting it.
 import server/scenarios { Reply, day }
 import ../main { restart_after }
-import ./helpers/replies { expect_quality, ids_in, is_close, rounds_to }
+import ./helpers/replies { expect_quality, ids_in, is_close, is_conflict, rounds_to }
 import ./helpers/requests { add_well, adopt, save_search, search_by, send, trial_path, try_fit }
 import ./helpers/samples {
   Reading, barrier, clean, on_line, recorded, river, theis_a, theis_b, times,
 }
-import ./helpers/teams { Team, with_team }
+import ./helpers/teams { Choices, Team, with_choices, with_team }
 
 with main
 
@@ -37,6 +37,23 @@ test "a window has to be a rising run of the current upload's readings" {
     _ = send(bo, well, on_line(slope: -0.5).correcting(1))
     expect try_fit(bo, well, 4).text_at("code") == "outdated_upload"
     expect try_fit(bo, well, 4, upload: 2).text_at("code") == "no_line"
+  })
+}
+
+test "a window of an outdated or missing upload is refused for that, before it's judged" {
+  with_choices(Choices { ann, well, .. } => {
+    _ = send(ann, well, clean.with_rate(0.02).correcting(1))
+    for (first, last, code) in [
+      (4, 5, "too_short"),
+      (1, 5, "too_early"),
+      (4, 13, "no_such_reading"),
+    ] {
+      expect is_conflict(try_fit(ann, well, first, last), "outdated_upload")
+      tried = ann.get(trial_path(well, first, last))
+      expect tried.status() == 422 and tried.text_at("code") == code
+    }
+
+    expect try_fit(ann, well, 4, 5, upload: 3).status() == 404
   })
 }
 

@@ -2,7 +2,9 @@
 import tasks
 import server/scenarios { anonymous }
 import ../main { with_server }
+import ./helpers/replies { is_conflict }
 import ./helpers/requests { add_colleague, add_project, set_role, sign_up }
+import ./helpers/teams { Team, with_team }
 
 with main
 
@@ -46,5 +48,13 @@ test "a project keeps a lead, even if both of its leads step down at once" {
     statuses =
       tasks.map_index(2, i => set_role(leads[i].1, project, leads[i].0, "analyst").status())
     expect statuses.sorted() == [204, 409]
+  })
+}
+
+test "a lead who steps down again under the same key is told that it's already done" {
+  with_team(Team { ann, project, .. } => {
+    retrying = add_colleague(ann, project, "cat", "lead").with_header("idempotency-key", "k")
+    expect set_role(retrying, project, "cat", "analyst").status() == 204
+    expect is_conflict(set_role(retrying, project, "cat", "analyst"), "already_done")
   })
 }

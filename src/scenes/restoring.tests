@@ -1,5 +1,6 @@
 // A well's previous adoption, and bringing it back.
 import error
+import json
 import tasks
 import ../main { restart_after }
 import ./helpers/replies { expect_adoption, ids_in, is_conflict }
@@ -109,6 +110,14 @@ test "restoring an adoption that has been made again changes just who adopted it
     _ = adopt(ann, well, x, "Longest window")
     expect_adoption(restore(cat, well), x, "Longest window", "cat")
     expect_adoption(restore(ann, well), x, "Longest window")
+  })
+}
+
+test "restoring ignores a body" {
+  with_choices(Choices { ann, well, x, y, .. } => {
+    for fit_id in [x, y] { _ = adopt(ann, well, fit_id) }
+    body = json.object().int("fit_id", y).finish()
+    expect_adoption(ann.post("{well}/adoption/restore", body), x, none)
   })
 }
 

@@ -1,11 +1,11 @@
 // Searching for fits, and saved searches.
 import json
 import ../main { with_server }
-import ./helpers/replies { fits_in, wells_in }
+import ./helpers/replies { fits_in, ids_in, rounds_to, wells_in }
 import ./helpers/requests {
   add_colleague, add_project, add_well, adopt, save_search, search_by, send, sign_up, try_fit,
 }
-import ./helpers/samples { on_line, times }
+import ./helpers/samples { clean, on_line, times }
 import ./helpers/teams { Team, with_team }
 
 with main
@@ -46,6 +46,22 @@ test "fits are found by aquifer, well and transmissivity range" {
       == "P30"
     expect wells_in(search_by(ann, "is_adopted")) == "P30"
     expect search_by(ann, each("depth > 3", `well > 3`, "well =", "well = \"\0\"")).status() == 400
+  })
+}
+
+test "a search finds a T that has been corrected, unless it asks for is_current" {
+  with_team(team => {
+    (ann, well) = (team.ann, team.add_well_with("C", clean))
+    first = try_fit(ann, well, 4, 12)
+    expect rounds_to(first, "line.transmissivity_m2_s", 0.005006, place: 1e-6)
+    _ = send(ann, well, clean.with_rate(0.02).correcting(1))
+    second = try_fit(ann, well, 4, 12, upload: 2)
+    expect rounds_to(second, "line.transmissivity_m2_s", 0.010012, place: 1e-6)
+
+    in_range = "transmissivity_m2_s >= 1e-3 and transmissivity_m2_s <= 1e-2"
+    found = search_by(ann, in_range)
+    expect ids_in(found) == [first.int_at("id")] and found.json_at("items.0.is_current") == "false"
+    expect ids_in(search_by(ann, "{in_range} and is_current")).is_empty()
   })
 }
 

@@ -159,6 +159,20 @@ test "copies of an upload that arrive together are saved once" {
   })
 }
 
+test "a correction that's repeated under its key gets its first reply, even after another" {
+  with_choices(Choices { ann, bo, well, .. } => {
+    (retrying, by_bo) = (bo.with_header("idempotency-key", "k"), clean.with_distance(31.0))
+    first = send(retrying, well, by_bo.correcting(1))
+    expect first.status() == 201 and first.int_at("current_upload") == 2
+    expect send(ann, well, clean.with_distance(32.0).correcting(2)).status() == 201
+
+    repeated = send(retrying, well, by_bo.correcting(1))
+    expect repeated.status() == 201 and repeated.body == first.body
+    expect is_upload_conflict(send(bo, well, by_bo.correcting(1)), 3)
+    expect bo.get("{well}/uploads").int_at("items.size") == 3
+  })
+}
+
 // A way to send an upload again. Those after `by_colleague` change what was measured.
 type Resending =
   | reordered
