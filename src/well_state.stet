@@ -113,113 +113,112 @@ fn quality_table(edit found: Quality?, edit tables: db_group.Tables) {
   tables.lock_by(["project", "well_id"])
 }
 
+// ## The rules
+
+// The upload that a change added, if it added one.
+spec fn new_upload(before: Locked, after: Locked) -> Upload? {
+  if before.upload is none { after.upload } else { none }
+}
+
+spec fn new_fit(before: Locked, after: Locked) -> Fit? {
+  if before.fit is none { after.fit } else { none }
+}
+
+// README.md gives these claims in the same order.
 fn keep_rules<E>(
   edit locked: Locked,
   target: Target,
   member: Member,
   edit_rows: pure fn(edit Locked, Target, Member) fails E | error.Error,
 ) {
-  // An upload is final, since fits refer to its readings.
-  claim if succeeds and (old locked).upload is not none {
-    identical(locked.upload, (old locked).upload)
+  spec was = old locked
+
+  // ## Uploads
+
+  // A saved upload never changes, since fits refer to its readings.
+  claim if succeeds {
+    identical(locked.replaced, was.replaced)
+      and (was.upload is none or identical(locked.upload, was.upload))
   }
 
-  // The one that it replaces is only there to be compared with.
-  claim if succeeds { identical(locked.replaced, (old locked).replaced) }
+  // A new upload names the current one as the one that it corrects, and differs from it.
+  claim if succeeds and new_upload(was, locked) is some(upload) {
+    target.corrects == was.well.current_upload
+      and (was.well.current_upload is none
+        or (target.replaced == was.well.current_upload
+          and locked.replaced is some(replaced)
+          and replaced.measurements() != upload.measurements()))
+  }
 
-  // A fit is final too.
-  claim if succeeds and (old locked).fit is not none { identical(locked.fit, (old locked).fit) }
+  // Its rate is at most 1 m³/s, and it shows who sent it and how many readings it has.
+  claim if succeeds and new_upload(was, locked) is some(upload) {
+    upload.pumping_rate_m3_s <= 1.0
+      and upload.uploaded_by == member.name
+      and upload.reading_count == upload.series.value.readings.size
+  }
 
-  // A new fit has the line through a run of its own upload's readings, and none of those has a u
-  // over 0.01.
-  claim if succeeds and (old locked).fit is none and locked.fit is some(fit) {
-    target.upload == some(fit.upload)
+  // It takes the next number and becomes the current one. Nothing else changes which is current.
+  claim if succeeds and new_upload(was, locked) is not none {
+    target.upload is some(number)
+      and number == (was.well.current_upload else 0) + 1
+      and locked.well.current_upload == target.upload
+  } else if succeeds {
+    locked.well.current_upload == was.well.current_upload
+  }
+
+  // ## Fits
+
+  // A saved fit never changes, and only a new fit adds or changes a quality.
+  claim if succeeds and new_fit(was, locked) is none {
+    identical(locked.fit, was.fit) and identical(locked.quality, was.quality)
+  }
+
+  // A new fit has the line through a run of the current upload's readings, and none of those has a
+  // u over 0.01.
+  claim if succeeds and new_fit(was, locked) is some(fit) {
+    locked.well.current_upload == some(fit.upload)
+      and target.upload == some(fit.upload)
       and locked.upload is some(upload)
       and windows.is_sound(upload.measurements(), fit.window, fit.line)
   }
 
-  // It shows the times of its window's two ends, and the largest u between them.
-  claim if succeeds and (old locked).fit is none and locked.fit is some(fit) {
-    locked.upload is some(upload)
+  // It shows who made it, the times of its window's ends, the largest u between them, and the
+  // quality of that window and line.
+  claim if succeeds and new_fit(was, locked) is some(fit) {
+    fit.fitted_by == member.name
+      and locked.upload is some(upload)
       and windows.spans(upload.measurements(), fit.window, fit.from_s, fit.to_s)
       and windows.is_largest_u(upload.measurements(), fit.window, fit.line, fit.largest_u)
-  }
-
-  // It's saved with the quality of that window and line. No other quality is added or changed.
-  claim if succeeds and (old locked).fit is none and locked.fit is some(fit) {
-    locked.upload is some(upload)
       and locked.quality is some(saved)
       and identical(saved, quality.assess(upload.measurements(), fit.window, fit.line))
-  } else if succeeds {
-    identical(locked.quality, (old locked).quality)
   }
 
-  // A new fit is of the current upload.
-  claim if succeeds and (old locked).fit is none and locked.fit is some(fit) {
-    locked.well.current_upload == some(fit.upload)
-  }
+  // ## Adoptions
 
-  // Only a fit of this well's current upload is ever adopted.
+  // Only a fit of the current upload is adopted.
   claim if succeeds and locked.well.adopted_fit_id is some(id) {
-    (old locked).well.adopted_fit_id == some(id)
+    was.well.adopted_fit_id == some(id)
       or (target.fit_id == some(id)
         and locked.fit is some(fit)
         and locked.well.current_upload == some(fit.upload))
   }
 
-  // A corrected upload withdraws the adoption.
-  claim if succeeds and locked.well.current_upload != (old locked).well.current_upload {
-    locked.well.adopted_fit_id is none
-  }
+  // A new upload withdraws the adoption.
+  claim if succeeds and new_upload(was, locked) is not none { locked.well.adopted_fit_id is none }
 
-  // Every new upload becomes the current one, so none gets past the last rule. It takes the next
-  // number, and nothing else moves `current_upload`, so the current upload is always the newest.
-  claim if succeeds and (old locked).upload is none and locked.upload is not none {
-    locked.well.current_upload == target.upload
-      and locked.well.adopted_fit_id is none
-      and target.upload is some(number)
-      and number == ((old locked).well.current_upload else 0) + 1
-  } else if succeeds {
-    locked.well.current_upload == (old locked).well.current_upload
-  }
-
-  // Only an upload that differs from the current one is saved, so a repeat withdraws nothing.
-  claim if succeeds and (old locked).upload is none and locked.upload is some(upload) {
-    (old locked).well.current_upload is none
-      or (target.replaced == (old locked).well.current_upload
-        and locked.replaced is some(replaced)
-        and replaced.measurements() != upload.measurements())
-  }
-
-  // It replaces only the upload that its sender named, so it undoes nothing that they hadn't seen.
-  claim if succeeds and locked.well.current_upload != (old locked).well.current_upload {
-    target.corrects == (old locked).well.current_upload
-  }
-
-  // Its rate is at most 1 m³/s. One that was saved before there was that limit may have more.
-  claim if succeeds and (old locked).upload is none and locked.upload is some(upload) {
-    upload.pumping_rate_m3_s <= 1.0
-  }
-
-  // A new upload shows how many readings it has.
-  claim if succeeds and (old locked).upload is none and locked.upload is some(upload) {
-    upload.reading_count == upload.series.value.readings.size
-  }
-
-  // Only a lead adopts a fit, and the well names that lead. Only a lead or a new upload withdraws
-  // it.
-  claim if succeeds and locked.well != (old locked).well {
+  // Otherwise only a lead adopts or withdraws a fit, and the well names the lead who adopted it.
+  claim if succeeds and locked.well != was.well {
     if locked.well.adopted_fit_id is not none {
       member.role is :lead and locked.well.adopted_by == some(member.name)
     } else {
       locked.well.adopted_by is none
-        and (member.role is :lead or ((old locked).upload is none and locked.upload is not none))
+        and (member.role is :lead or new_upload(was, locked) is not none)
     }
   }
 
   // A fit with a warning is adopted only with a reason, and no reason outlasts its adoption. Only
   // a change is held to this, since an adoption from before there were warnings stands.
-  claim if succeeds and locked.well != (old locked).well {
+  claim if succeeds and locked.well != was.well {
     if locked.well.adopted_fit_id is some(id) {
       target.fit_id == some(id)
         and locked.quality is some(found)
@@ -232,26 +231,17 @@ fn keep_rules<E>(
   // An adoption that's replaced or withdrawn is never lost, since it becomes the previous one.
   // Otherwise the previous one stays, unless a lead brings back just its fit and its reason.
   claim if succeeds
-      and (old locked).well.adopted_fit_id is not none
-      and locked.well.present() != (old locked).well.present() {
-    locked.well.previous() == (old locked).well.present()
-  } else if succeeds and locked.well.previous() != (old locked).well.previous() {
+      and was.well.adopted_fit_id is not none
+      and locked.well.present() != was.well.present() {
+    locked.well.previous() == was.well.present()
+  } else if succeeds and locked.well.previous() != was.well.previous() {
     member.role is :lead
-      and locked.well.present() == (old locked).well.previous()
-      and locked.well.previous() == (old locked).well.present()
+      and locked.well.present() == was.well.previous()
+      and locked.well.previous() == was.well.present()
   }
 
-  // A change that's refused leaves both as they were.
-  claim if fails { locked.well == (old locked).well }
-
-  // Nobody saves an upload or a fit in a colleague's name.
-  claim if succeeds and (old locked).upload is none and locked.upload is some(upload) {
-    upload.uploaded_by == member.name
-  }
-
-  claim if succeeds and (old locked).fit is none and locked.fit is some(fit) {
-    fit.fitted_by == member.name
-  }
+  // A change that's refused leaves both adoptions, and the current upload, as they were.
+  claim if fails { locked.well == was.well }
 
   edit_rows(edit locked, target, member)
 }
