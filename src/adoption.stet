@@ -3,14 +3,13 @@
 // read. Each change tests the role again, for well_state's proof.
 import error
 import json { Json }
-import sql { Row }
 import server/db { Tx }
 import server/http { Reply }
 import server/verbs { Verbs }
 import ./access { Lead, Member }
 import ./fields { Remark }
 import ./quality { Warning }
-import ./well_state { Locked, Target }
+import ./well_state { Adoption, Locked, Target }
 import ./wells { Well }
 
 pub fn add_routes(edit router: http.Router<Text>) {
@@ -18,8 +17,6 @@ pub fn add_routes(edit router: http.Router<Text>) {
   router.change("DELETE /projects/:project/wells/:well_id/adoption", withdraw)
   router.change("POST /projects/:project/wells/:well_id/adoption/restore", restore)
 }
-
-data Choice is Json { fit_id: Int, reason: Remark? }
 
 data ReasonNeeded is Json {
   error: Literal = "that fit has warnings, so adopting it needs a reason",
@@ -38,39 +35,22 @@ Outcome is Reply {
   }
 }
 
-fn adopt(lead: Lead, edit tx: Tx, well_id: Int, choice: Choice) -> Outcome {
-  well_state.change(
-    edit tx,
-    lead.member,
-    Target { well_id, fit_id: choice.fit_id },
-    (locked, target, by) => adopt_target(edit locked, target, by, choice.reason),
-  ) catch ReasonNeeded(needed) {
+// Makes a change that adopts the target's fit, and replies with the well or asks for a reason.
+fn change_adoption(
+  lead: Lead,
+  edit tx: Tx,
+  target: Target,
+  edit_rows: pure fn(edit Locked, Target, Member) fails ReasonNeeded | error.Error,
+) -> Outcome {
+  well_state.change(edit tx, lead.member, target, edit_rows) catch ReasonNeeded(needed) {
     return :refused(needed)
   }
 
-  :adopted(wells.find_well(lead.member, edit tx, well_id))
+  :adopted(wells.find_well(lead.member, edit tx, target.well_id))
 }
 
-fn adopt_target(edit locked: Locked, target: Target, by: Member, reason: Text?) {
-  // Each adoption replaces the reason, even of the same fit.
-  claim if succeeds {
-    locked.well.adopted_fit_id == target.fit_id and locked.well.adoption_reason == reason
-  }
-
-  // With the fit and the reason that the well already has, it leaves the previous adoption alone.
-  claim if succeeds and (old locked).well.present() == (target.fit_id, reason) {
-    locked.well.previous() == (old locked).well.previous()
-  }
-
-  // A reason is asked for just when a fit with a warning could otherwise be adopted, even if it's
-  // the one that's adopted now.
-  claim if by.role is :lead
-      and (old locked).fit is some(fit)
-      and (old locked).well.current_upload == some(fit.upload) {
-    (old locked).quality is some(found)
-      and succeeds == (found.warnings.value.is_empty() or reason is not none)
-  }
-
+// Fails unless this member may adopt the locked fit with this reason.
+fn check_adoptable(locked: Locked, by: Member, reason: Text?) {
   by.must_lead()
   fit = locked.fit else fail error.not_found("the well has no such fit")
   if locked.well.current_upload != fit.upload {
@@ -79,8 +59,46 @@ fn adopt_target(edit locked: Locked, target: Target, by: Member, reason: Text?) 
 
   warnings = (locked.quality else panic("every fit has a quality")).warnings.value
   if not warnings.is_empty() and reason is none { fail ReasonNeeded { warnings } }
+}
 
-  locked.well.adopt(target.fit_id else panic("the target names the fit"), by.name, reason)
+// ## Adopting and withdrawing
+
+data Choice is Json { fit_id: Int, reason: Remark? }
+
+fn adopt(lead: Lead, edit tx: Tx, well_id: Int, choice: Choice) -> Outcome {
+  change_adoption(
+    lead,
+    edit tx,
+    Target { well_id, fit_id: choice.fit_id },
+    (locked, target, by) => { adopt_target(edit locked, target, by, choice.reason) },
+  )
+}
+
+fn adopt_target(edit locked: Locked, target: Target, by: Member, reason: Text?) {
+  spec was = old locked
+
+  // Each adoption replaces the reason, even of the same fit.
+  claim if succeeds {
+    target.fit_id is some(fit_id) and locked.well.adoption == some(Adoption { fit_id, reason })
+  }
+
+  // With the fit and the reason that the well already has, it leaves the previous adoption alone.
+  claim if succeeds and locked.well.adoption == was.well.adoption {
+    locked.well.previous == was.well.previous
+  }
+
+  // A reason is asked for just when a fit with a warning could otherwise be adopted, even if it's
+  // the one that's adopted now.
+  claim if by.role is :lead
+      and was.fit is some(fit)
+      and was.well.current_upload == some(fit.upload) {
+    was.quality is some(found)
+      and succeeds == (found.warnings.value.is_empty() or reason is not none)
+  }
+
+  check_adoptable(locked, by, reason)
+  fit_id = target.fit_id else panic("the target names the fit")
+  locked.well.adopt(Adoption { fit_id, reason }, by.name)
 }
 
 fn withdraw(lead: Lead, edit tx: Tx, well_id: Int) {
@@ -90,47 +108,38 @@ fn withdraw(lead: Lead, edit tx: Tx, well_id: Int) {
   })
 }
 
-data Previous is Row { id: Int, previous_fit_id: Int? }
+// ## Restoring
 
 fn restore(lead: Lead, edit tx: Tx, well_id: Int) -> Outcome {
-  // The transaction is serializable, so it runs again if another changes the previous adoption.
-  fit_id = error.found(tx.find<Previous>(access.wells(lead.member), well_id)).previous_fit_id
+  previous = well_state.find_standing(lead.member, edit tx, well_id).previous
     else fail error.conflict("the well has no previous adoption", code: "no_previous_adoption")
 
-  well_state.change(edit tx, lead.member, Target { well_id, fit_id }, (locked, target, by) => {
-    restore_target(edit locked, target, by)
-  }) catch ReasonNeeded(needed) {
-    return :refused(needed)
-  }
-
-  :adopted(wells.find_well(lead.member, edit tx, well_id))
+  change_adoption(lead, edit tx, Target { well_id, fit_id: previous.fit_id }, restore_target)
 }
 
-// This is an adoption like any other, so it's refused if the fit's upload has been corrected, or if
-// the fit was adopted with no reason before it had a warning.
 fn restore_target(edit locked: Locked, target: Target, by: Member) {
+  spec was = old locked
+
   // Only a lead restores. The previous adoption comes back as it was, and changes places with the
   // present one, if there is one.
   claim if succeeds {
     by.role is :lead
-      and locked.well.present() == (old locked).well.previous()
-      and locked.well.previous() == (old locked).well.present()
+      and locked.well.adoption == was.well.previous
+      and locked.well.previous == was.well.adoption
       and locked.well.adopted_by == some(by.name)
   }
 
-  // A lead is refused just if the upload has been corrected, or a warning would have no reason.
-  claim if by.role is :lead
-      and (old locked).fit is some(fit)
-      and (old locked).quality is some(found) {
+  // A lead is refused just if the upload has been corrected, or if the fit has a warning and was
+  // adopted with no reason, before there were warnings.
+  claim if by.role is :lead and was.fit is some(fit) and was.quality is some(found) {
     succeeds
-      == ((old locked).well.current_upload == some(fit.upload)
-        and (found.warnings.value.is_empty() or (old locked).well.previous_reason is not none))
+      == (was.well.current_upload == some(fit.upload)
+        and (found.warnings.value.is_empty() or was.well.previous?.reason is not none))
   }
 
-  before = locked.well
-  if target.fit_id != before.previous_fit_id { panic("the target names the previous fit") }
+  previous = locked.well.previous else panic("the well has a previous adoption")
+  if target.fit_id != previous.fit_id { panic("the target names the previous fit") }
 
-  adopt_target(edit locked, target, by, before.previous_reason)
-  locked.well.previous_fit_id = before.adopted_fit_id
-  locked.well.previous_reason = before.adoption_reason
+  check_adoptable(locked, by, previous.reason)
+  locked.well.restore_previous(by.name)
 }

@@ -93,7 +93,7 @@ fn save_unless_repeated(edit locked: Locked, target: Target, sent: Measurements,
     succeeds
       and locked.upload is some(upload)
       and identical(upload.measurements(), sent)
-      and locked.well.adopted_fit_id is none
+      and locked.well.adoption is none
   }
 
   current = locked.well.current_upload

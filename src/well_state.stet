@@ -12,39 +12,88 @@ import ./quality { Quality }
 import ./readings { Measurements, Metres, PumpingRate, Series }
 import ./windows { Window }
 
+// ## A well's standing
+
+// A lead's choice of a fit.
+pub data Adoption { fit_id: Int, reason: Text? }
+
 // Uploads are numbered from 1 for each well. The previous adoption is the one that was most
 // recently replaced or withdrawn, so its fit may be of an earlier upload.
-pub data Standing is Row {
+pub data Standing {
   current_upload: Int? = none,
-  adopted_fit_id: Int? = none,
+  adoption: Adoption? = none,
   adopted_by: Text? = none,
-  adoption_reason: Text? = none,
-  previous_fit_id: Int? = none,
-  previous_reason: Text? = none,
+  previous: Adoption? = none,
 }
 
-// The fit and the reason of each adoption, for claims to compare.
-pub spec fn Standing.present(self) -> (Int?, Text?) { (@adopted_fit_id, @adoption_reason) }
-pub spec fn Standing.previous(self) -> (Int?, Text?) { (@previous_fit_id, @previous_reason) }
-
-pub fn Standing.adopt(edit self, fit_id: Int, lead: Str, reason: Text?) {
-  if @adopted_fit_id != fit_id or @adoption_reason != reason { @withdraw_adoption() }
-
-  @adopted_fit_id = fit_id
+pub fn Standing.adopt(edit self, adoption: Adoption, lead: Str) {
+  if @adoption != adoption { @keep_adoption_as_previous() }
+  @adoption = adoption
   @adopted_by = lead
-  @adoption_reason = reason
 }
 
 pub fn Standing.withdraw_adoption(edit self) {
-  if @adopted_fit_id is not none {
-    @previous_fit_id = @adopted_fit_id
-    @previous_reason = @adoption_reason
+  @keep_adoption_as_previous()
+  @adoption = none
+  @adopted_by = none
+}
+
+// If nothing was adopted, this leaves no previous adoption.
+pub fn Standing.restore_previous(edit self, lead: Str) {
+  require @previous is not none
+
+  swap(edit @adoption, edit @previous)
+  @adopted_by = lead
+}
+
+fn Standing.keep_adoption_as_previous(edit self) {
+  if @adoption is not none { @previous = @adoption }
+}
+
+// How the table `well` stores a Standing. The database allows no reason without its fit.
+data StandingColumns is Row {
+  current_upload: Int?,
+  adopted_fit_id: Int?,
+  adopted_by: Text?,
+  adoption_reason: Text?,
+  previous_fit_id: Int?,
+  previous_reason: Text?,
+}
+
+pub Standing is StandIn {
+  fn stand_in(self) -> StandingColumns {
+    // What's saved is loaded again as it was.
+    claim result.standing() == self
+
+    StandingColumns {
+      current_upload: @current_upload,
+      adopted_fit_id: @adoption?.fit_id,
+      adopted_by: @adopted_by,
+      adoption_reason: @adoption?.reason,
+      previous_fit_id: @previous?.fit_id,
+      previous_reason: @previous?.reason,
+    }
   }
 
-  @adopted_fit_id = none
-  @adopted_by = none
-  @adoption_reason = none
+  fn from_stand_in(take columns: StandingColumns) -> Standing? { columns.standing() }
 }
+
+fn StandingColumns.standing(self) -> Standing {
+  Standing {
+    current_upload: @current_upload,
+    adoption: @adopted_fit_id.map(fit_id => Adoption { fit_id, reason: @adoption_reason }),
+    adopted_by: @adopted_by,
+    previous: @previous_fit_id.map(fit_id => Adoption { fit_id, reason: @previous_reason }),
+  }
+}
+
+// This takes no lock, and is for choosing a change's Target. The transaction is serializable, so it
+// runs again if another changes the well first.
+pub fn find_standing(member: Member, edit tx: Tx, well_id: Int) -> Standing {
+  error.found(tx.one<Standing>("select * from {access.wells(member)} where id = {well_id}"))
+}
+
+// ## The rows of a change
 
 pub data Upload is Row {
   pumping_rate_m3_s: PumpingRate,
@@ -196,19 +245,19 @@ fn keep_rules<E>(
   // ## Adoptions
 
   // Only a fit of the current upload is adopted.
-  claim if succeeds and locked.well.adopted_fit_id is some(id) {
-    was.well.adopted_fit_id == some(id)
-      or (target.fit_id == some(id)
+  claim if succeeds and locked.well.adoption is some(adoption) {
+    was.well.adoption?.fit_id == some(adoption.fit_id)
+      or (target.fit_id == some(adoption.fit_id)
         and locked.fit is some(fit)
         and locked.well.current_upload == some(fit.upload))
   }
 
   // A new upload withdraws the adoption.
-  claim if succeeds and new_upload(was, locked) is not none { locked.well.adopted_fit_id is none }
+  claim if succeeds and new_upload(was, locked) is not none { locked.well.adoption is none }
 
   // Otherwise only a lead adopts or withdraws a fit, and the well names the lead who adopted it.
   claim if succeeds and locked.well != was.well {
-    if locked.well.adopted_fit_id is not none {
+    if locked.well.adoption is not none {
       member.role is :lead and locked.well.adopted_by == some(member.name)
     } else {
       locked.well.adopted_by is none
@@ -216,28 +265,24 @@ fn keep_rules<E>(
     }
   }
 
-  // A fit with a warning is adopted only with a reason, and no reason outlasts its adoption. Only
-  // a change is held to this, since an adoption from before there were warnings stands.
-  claim if succeeds and locked.well != was.well {
-    if locked.well.adopted_fit_id is some(id) {
-      target.fit_id == some(id)
-        and locked.quality is some(found)
-        and (found.warnings.value.is_empty() or locked.well.adoption_reason is not none)
-    } else {
-      locked.well.adoption_reason is none
-    }
+  // A fit with a warning is adopted only with a reason. Only a change is held to this, since an
+  // adoption from before there were warnings stands.
+  claim if succeeds and locked.well != was.well and locked.well.adoption is some(adoption) {
+    target.fit_id == some(adoption.fit_id)
+      and locked.quality is some(found)
+      and (found.warnings.value.is_empty() or adoption.reason is not none)
   }
 
   // An adoption that's replaced or withdrawn is never lost, since it becomes the previous one.
-  // Otherwise the previous one stays, unless a lead brings back just its fit and its reason.
+  // Otherwise the previous one stays, unless a lead brings it back.
   claim if succeeds
-      and was.well.adopted_fit_id is not none
-      and locked.well.present() != was.well.present() {
-    locked.well.previous() == was.well.present()
-  } else if succeeds and locked.well.previous() != was.well.previous() {
+      and was.well.adoption is not none
+      and locked.well.adoption != was.well.adoption {
+    locked.well.previous == was.well.adoption
+  } else if succeeds and locked.well.previous != was.well.previous {
     member.role is :lead
-      and locked.well.present() == was.well.previous()
-      and locked.well.previous() == was.well.present()
+      and locked.well.adoption == was.well.previous
+      and locked.well.previous == was.well.adoption
   }
 
   // A change that's refused leaves both adoptions, and the current upload, as they were.
