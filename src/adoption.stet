@@ -9,7 +9,7 @@ import server/verbs { Verbs }
 import ./access { Lead, Member }
 import ./fields { Remark }
 import ./quality { Warning }
-import ./well_state { Adoption, Locked, Target }
+import ./well_state { Adoption, Locked, Sender, Target }
 import ./wells { Well }
 
 pub fn add_routes(edit router: http.Router<Text>) {
@@ -40,9 +40,10 @@ fn change_adoption(
   lead: Lead,
   edit tx: Tx,
   target: Target,
-  edit_rows: pure fn(edit Locked, Target, Member) fails ReasonNeeded | error.Error,
+  edit_rows: pure fn(edit Locked, Target, Sender) fails ReasonNeeded | error.Error,
 ) -> Outcome {
-  well_state.change(edit tx, lead.member, target, edit_rows) catch ReasonNeeded(needed) {
+  sender = Sender { member: lead.member }
+  well_state.change(edit tx, sender, target, edit_rows) catch ReasonNeeded(needed) {
     return :refused(needed)
   }
 
@@ -74,7 +75,7 @@ fn adopt(lead: Lead, edit tx: Tx, well_id: Int, choice: Choice) -> Outcome {
   )
 }
 
-fn adopt_target(edit locked: Locked, target: Target, by: Member, reason: Text?) {
+fn adopt_target(edit locked: Locked, target: Target, by: Sender, reason: Text?) {
   spec was = old locked
 
   // Each adoption replaces the reason, even of the same fit.
@@ -89,21 +90,22 @@ fn adopt_target(edit locked: Locked, target: Target, by: Member, reason: Text?) 
 
   // A reason is asked for just when a fit with a warning could otherwise be adopted, even if it's
   // the one that's adopted now.
-  claim if by.role is :lead
+  claim if by.member.role is :lead
       and was.fit is some(fit)
       and was.well.current_upload == some(fit.upload) {
     was.quality is some(found)
       and succeeds == (found.warnings.value.is_empty() or reason is not none)
   }
 
-  check_adoptable(locked, by, reason)
+  check_adoptable(locked, by.member, reason)
   fit_id = target.fit_id else panic("the target names the fit")
-  locked.well.adopt(Adoption { fit_id, reason }, by.name)
+  locked.well.adopt(Adoption { fit_id, reason }, by.member.name)
 }
 
 fn withdraw(lead: Lead, edit tx: Tx, well_id: Int) {
-  well_state.change(edit tx, lead.member, Target { well_id }, (locked, _, by) => {
-    by.must_lead()
+  sender = Sender { member: lead.member }
+  well_state.change(edit tx, sender, Target { well_id }, (locked, _, by) => {
+    by.member.must_lead()
     locked.well.withdraw_adoption()
   })
 }
@@ -117,21 +119,21 @@ fn restore(lead: Lead, edit tx: Tx, well_id: Int) -> Outcome {
   change_adoption(lead, edit tx, Target { well_id, fit_id: previous.fit_id }, restore_target)
 }
 
-fn restore_target(edit locked: Locked, target: Target, by: Member) {
+fn restore_target(edit locked: Locked, target: Target, by: Sender) {
   spec was = old locked
 
   // Only a lead restores. The previous adoption comes back as it was, and changes places with the
   // present one, if there is one.
   claim if succeeds {
-    by.role is :lead
+    by.member.role is :lead
       and locked.well.adoption == was.well.previous
       and locked.well.previous == was.well.adoption
-      and locked.well.adopted_by == some(by.name)
+      and locked.well.adopted_by == some(by.member.name)
   }
 
   // A lead is refused just if the upload has been corrected, or if the fit has a warning and was
   // adopted with no reason, before there were warnings.
-  claim if by.role is :lead and was.fit is some(fit) and was.quality is some(found) {
+  claim if by.member.role is :lead and was.fit is some(fit) and was.quality is some(found) {
     succeeds
       == (was.well.current_upload == some(fit.upload)
         and (found.warnings.value.is_empty() or was.well.previous?.reason is not none))
@@ -140,6 +142,6 @@ fn restore_target(edit locked: Locked, target: Target, by: Member) {
   previous = locked.well.previous else panic("the well has a previous adoption")
   if target.fit_id != previous.fit_id { panic("the target names the previous fit") }
 
-  check_adoptable(locked, by, previous.reason)
-  locked.well.restore_previous(by.name)
+  check_adoptable(locked, by.member, previous.reason)
+  locked.well.restore_previous(by.member.name)
 }

@@ -13,7 +13,7 @@ import ./fields { Paging }
 import ./jacob { Line }
 import ./quality { Quality }
 import ./readings { Measurements }
-import ./well_state { Locked, Target }
+import ./well_state { Locked, Sender, Target }
 import ./windows { Refusal, Window }
 import ./wells
 
@@ -98,11 +98,11 @@ fn add_fit(member: Member, edit tx: Tx, well_id: Int, new: NewFit) -> Verdict {
   window = Window { first_reading: new.first_reading, last_reading: new.last_reading }
   well_state.change(
     edit tx,
-    member,
+    Sender { member },
     Target { well_id, upload: new.upload, fit_id },
     (locked, target, by) => {
       if locked.fit is not none { panic("a new id has no fit yet") }
-      save_window(edit locked, target, window, by.name)
+      save_window(edit locked, target, window, by.member.name)
     },
   ) catch Rejection(rejection) {
     return :rejected(rejection)

@@ -1,5 +1,5 @@
-// What was measured at an observation well. Every unit is SI. The ranges are far wider than any
-// real test needs, and keep a fit's arithmetic finite.
+// What was measured at an observation well. Every unit is SI. Apart from `NewRate`, the ranges are
+// far wider than any real test needs, and just keep a fit's arithmetic finite.
 import json { Json }
 
 pub type Seconds = F64 where 0.001 <= it <= 1e10
@@ -8,6 +8,12 @@ pub type Seconds = F64 where 0.001 <= it <= 1e10
 pub type Drawdown = F64 where -1e4 <= it <= 1e4
 
 pub type Metres = F64 where 0.001 <= it <= 1e6
+
+// The rate that an upload may be sent with. A greater one is almost surely in the wrong unit.
+pub type NewRate = F64
+  where 1e-9 <= it <= 1.0, "must be 1e-9 to 1, and is in cubic metres a second, not litres"
+
+// The rate of any stored upload. It's wider, since some were saved before `NewRate` had its limit.
 pub type PumpingRate = F64 where 1e-9 <= it <= 1e3
 
 pub data Reading is Json { elapsed_s: Seconds, drawdown_m: Drawdown }

@@ -8,8 +8,8 @@ import server/http { Created, Reply, Request }
 import server/verbs { Verbs }
 import ./access { Member }
 import ./fields { Paging }
-import ./readings { Measurements, Metres, PumpingRate, Reading, Series }
-import ./well_state { Locked, Target, Upload }
+import ./readings { Measurements, Metres, NewRate, Reading, Series }
+import ./well_state { Locked, Sender, Target, Upload }
 import ./wells { Well }
 
 pub fn add_routes(edit router: http.Router<Text>) {
@@ -22,11 +22,6 @@ pub fn add_routes(edit router: http.Router<Text>) {
 
 // That's more than a day from a logger that reads every second.
 type Readings = List<Reading> where 1 <= it.size <= 100_000, "must have 1 to 100,000 readings"
-
-// A greater rate is almost surely in the wrong unit. Stored uploads keep the wider `PumpingRate`,
-// since some were saved before there was this limit.
-type NewRate = F64
-  where 1e-9 <= it <= 1.0, "must be 1e-9 to 1, and is in cubic metres a second, not litres"
 
 // `corrects` is the upload that this one was made from. A well's first has none.
 data NewUpload is Json {
@@ -61,9 +56,11 @@ fn add_upload(member: Member, edit tx: Tx, well_id: Int, new: NewUpload) -> Outc
     else fail error.bad_request("two readings have the same elapsed time", code: "repeated_time")
 
   // The transaction is serializable, so it runs again if another upload takes this number first.
-  current = wells.find_well(member, edit tx, well_id).current_upload
-  next = Target { well_id, upload: (current else 0) + 1, replaced: current, corrects: new.corrects }
-  well_state.change(edit tx, member, next, (locked, target, by) => {
+  well = wells.find_well(member, edit tx, well_id)
+  current = well.current_upload
+  next = Target { well_id, upload: (current else 0) + 1, replaced: current }
+  sender = Sender { member, corrects: new.corrects }
+  accepted = well_state.change(edit tx, sender, next, (locked, target, by) => {
     // This is built here so that well_state's proof sees the rate's type.
     sent = Measurements {
       pumping_rate_m3_s: new.pumping_rate_m3_s,
@@ -71,26 +68,38 @@ fn add_upload(member: Member, edit tx: Tx, well_id: Int, new: NewUpload) -> Outc
       series,
     }
 
-    save_unless_repeated(edit locked, target, sent, by.name)
+    accept_or_refuse(edit locked, target, by, sent)
   }) catch Conflict(conflict) {
     return :refused(conflict)
   }
 
-  well = wells.find_well(member, edit tx, well_id)
-  if well.current_upload == current { :unchanged(well) } else { :saved(well) }
+  match accepted {
+    :repeat => :unchanged(well)
+    :new => :saved(wells.find_well(member, edit tx, well_id))
+  }
 }
 
-fn save_unless_repeated(edit locked: Locked, target: Target, sent: Measurements, analyst: Str) {
+type Accepted = repeat | new
+
+fn accept_or_refuse(
+  edit locked: Locked,
+  target: Target,
+  by: Sender,
+  sent: Measurements,
+) -> Accepted {
+  spec was = old locked
+
   // A repeat changes nothing, whichever upload it names. Anything else is refused unless it names
   // the current one. Then it's saved as it was sent, and withdraws the adoption.
-  claim if (old locked).replaced is some(replaced) and replaced.measurements() == sent {
-    succeeds and identical(locked, old locked)
-  } else if target.corrects != (old locked).well.current_upload {
+  claim if was.replaced is some(replaced) and replaced.measurements() == sent {
+    succeeds and result is :repeat and identical(locked, was)
+  } else if by.corrects != was.well.current_upload {
     fails Conflict(conflict)
-      and conflict.current_upload == (old locked).well.current_upload
-      and identical(locked, old locked)
+      and conflict.current_upload == was.well.current_upload
+      and identical(locked, was)
   } else {
     succeeds
+      and result is :new
       and locked.upload is some(upload)
       and identical(upload.measurements(), sent)
       and locked.well.adoption is none
@@ -105,19 +114,20 @@ fn save_unless_repeated(edit locked: Locked, target: Target, sent: Measurements,
     panic("an upload replaces the well's current one")
   }
 
-  if locked.replaced is some(replaced) and replaced.measurements() == sent { return }
-  if target.corrects != current { fail Conflict { current_upload: current } }
+  if locked.replaced is some(replaced) and replaced.measurements() == sent { return :repeat }
+  if by.corrects != current { fail Conflict { current_upload: current } }
 
   locked.upload = Upload {
     pumping_rate_m3_s: sent.pumping_rate_m3_s,
     distance_m: sent.distance_m,
     series: json.AsText(sent.series),
     reading_count: sent.series.readings.size,
-    uploaded_by: analyst,
+    uploaded_by: by.member.name,
   }
 
   locked.well.current_upload = target.upload
   locked.well.withdraw_adoption()
+  :new
 }
 
 data Summary is Json, Row {

@@ -128,10 +128,9 @@ pub data Fit is Json, Row {
 // A well's history keeps growing, so a change names the rows that it needs, and loads only those.
 pub data Target {
   well_id: Int,
-  upload: Int? = none,
-  replaced: Int? = none,  // The upload that a new one would take the place of.
-  corrects: Int? = none,  // The upload that the new one's sender made it from. It isn't loaded.
-  fit_id: Int? = none,
+  upload: Int? = none,    // The upload to add, or to fit.
+  replaced: Int? = none,  // The current upload, for one that's added to be compared with.
+  fit_id: Int? = none,    // The fit to add, or to adopt.
 }
 
 // The target's rows. One is none if it wasn't named, or doesn't exist yet.
@@ -164,6 +163,9 @@ fn quality_table(edit found: Quality?, edit tables: db_group.Tables) {
 
 // ## The rules
 
+// Who asks for a change. With an upload, they also say which one they made it from.
+pub data Sender { member: Member, corrects: Int? = none }
+
 // The upload that a change added, if it added one.
 spec fn new_upload(before: Locked, after: Locked) -> Upload? {
   if before.upload is none { after.upload } else { none }
@@ -174,13 +176,14 @@ spec fn new_fit(before: Locked, after: Locked) -> Fit? {
 }
 
 // README.md gives these claims in the same order.
-fn keep_rules<E>(
+fn keep_rules<T: Owned, E>(
   edit locked: Locked,
   target: Target,
-  member: Member,
-  edit_rows: pure fn(edit Locked, Target, Member) fails E | error.Error,
-) {
+  sender: Sender,
+  edit_rows: pure fn(edit Locked, Target, Sender) -> T fails E | error.Error,
+) -> T {
   spec was = old locked
+  spec member = sender.member
 
   // ## Uploads
 
@@ -192,7 +195,7 @@ fn keep_rules<E>(
 
   // A new upload names the current one as the one that it corrects, and differs from it.
   claim if succeeds and new_upload(was, locked) is some(upload) {
-    target.corrects == was.well.current_upload
+    sender.corrects == was.well.current_upload
       and (was.well.current_upload is none
         or (target.replaced == was.well.current_upload
           and locked.replaced is some(replaced)
@@ -288,20 +291,21 @@ fn keep_rules<E>(
   // A change that's refused leaves both adoptions, and the current upload, as they were.
   claim if fails { locked.well == was.well }
 
-  edit_rows(edit locked, target, member)
+  edit_rows(edit locked, target, sender)
 }
 
-// Fails with 404 if the member's project has no such well. `edit_rows` is given the target and the
-// member again, and should use those, since they're the copies that the proof knows about.
-pub fn change<E>(
+// Returns what `edit_rows` does, or fails with 404 if the sender's project has no such well.
+// `edit_rows` is given the target and the sender again, and should use those, since they're the
+// copies that the proof knows about.
+pub fn change<T: Owned, E>(
   edit tx: Tx,
-  member: Member,
+  sender: Sender,
   target: Target,
-  edit_rows: pure fn(edit Locked, Target, Member) fails E | error.Error,
-) {
-  owned = access.well_tables(member)
+  edit_rows: pure fn(edit Locked, Target, Sender) -> T fails E | error.Error,
+) -> T {
+  owned = access.well_tables(sender.member)
   well_id = "{target.well_id}"
-  _ = db_group.update_several(
+  (returned, _) = db_group.update_several(
     edit tx,
     Locked {},
     (locked, groups) => {
@@ -319,6 +323,8 @@ pub fn change<E>(
         groups.add(owned.key([well_id, "{id}"]), edit locked.quality, quality_table, _ => true)
       }
     },
-    locked => keep_rules(edit locked, target, member, edit_rows),
+    locked => keep_rules(edit locked, target, sender, edit_rows),
   )
+
+  returned
 }
