@@ -10,11 +10,10 @@ import server/row_ids { Id }
 import server/verbs { Verbs }
 import ./access { Fits, Member, Qualities, Uploads, Wells }
 import ./fields { Paging }
-import ./jacob { Line }
+import ./fitting { Rejection }
 import ./quality { Quality }
-import ./readings { Measurements }
 import ./well_state { Locked, Sender, Target }
-import ./windows { Refusal, Window }
+import ./windows { Window }
 import ./wells
 
 pub fn add_routes(edit router: http.Router<Text>) {
@@ -129,63 +128,15 @@ fn save_window(edit locked: Locked, target: Target, window: Window, analyst: Str
   }
 
   measured = upload.measurements()
-  line = windows.fit(measured, window) catch refusal { fail rejection_for(refusal, measured) }
-  locked.quality = quality.assess(measured, window, line)
+  fitted = fitting.fit_window(measured, window)
+  locked.quality = fitted.quality
   locked.fit = well_state.Fit {
     upload: number,
     window,
     from_s: measured.series.readings[window.first_reading - 1].elapsed_s,
     to_s: measured.series.readings[window.last_reading - 1].elapsed_s,
-    line,
-    largest_u: windows.largest_u(measured, window, line),
+    line: fitted.line,
+    largest_u: fitted.largest_u,
     fitted_by: analyst,
-  }
-}
-
-// ## Rejecting a window
-
-// Where to start again, and where to end. `u` is under the rejected window's line.
-pub data Point is Json { number: Int, elapsed_s: F64, u: F64, last_reading: Int }
-
-// Only a window that's too early has the last two, and its `earliest_kept` may be null.
-pub data Rejection is Json {
-  error: Literal,
-  code: Literal,
-  trial: Line? = none,
-  earliest_kept: Point?? = none,
-}
-
-pub fn Rejection.response(self) -> http.Response { http.json(422, json.encode(self)) }
-
-pub fn rejection_for(refusal: Refusal, measured: Measurements) -> Rejection {
-  match refusal {
-    :no_such_reading => Rejection {
-      error: "the upload has no such reading",
-      code: "no_such_reading",
-    }
-    :too_short => Rejection {
-      error: "a window needs three or more readings, in time order",
-      code: "too_short",
-    }
-    :no_line => Rejection {
-      error: "the window's drawdown doesn't rise along a usable line",
-      code: "no_line",
-    }
-    :too_early(early) => Rejection {
-      error: "the window holds points whose u exceeds 0.01",
-      code: "too_early",
-      trial: early.trial,
-      earliest_kept: some(early.earliest_kept.map(named => point(measured, named, early.trial))),
-    }
-  }
-}
-
-fn point(measured: Measurements, named: Window, line: Line) -> Point {
-  reading = measured.series.readings[named.first_reading - 1]
-  Point {
-    number: named.first_reading,
-    elapsed_s: reading.elapsed_s,
-    u: windows.u_at(reading, measured.distance_m, line),
-    last_reading: named.last_reading,
   }
 }

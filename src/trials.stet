@@ -1,14 +1,14 @@
 // A look at a window's line and quality, which saves nothing.
-import error
+import format { Flat }
 import json { Json }
 import server/db { Tx }
 import server/http { Reply, Request }
 import server/verbs { Verbs }
 import ./access { Member }
 import ./fields
-import ./fits { Rejection }
-import ./jacob { Line }
-import ./quality { Quality }
+import ./fitting { Fitted, Rejection }
+import ./quality
+import ./uploads
 import ./well_state { Upload }
 import ./windows { Window }
 
@@ -23,7 +23,7 @@ data Ends is http.Query { first_reading: Int, last_reading: Int }
 data Compared is Json { number: Int, elapsed_s: F64, drawdown_m: F64, residual_m: F64, u: F64 }
 
 // `readings` has all of the upload's, and not just the window's.
-data Trial is Json { line: Line, largest_u: F64, quality: Quality, readings: List<Compared> }
+data Trial is Json { fitted: Flat<Fitted>, readings: List<Compared> }
 
 type Verdict = passed(Trial) | rejected(Rejection)
 
@@ -49,14 +49,9 @@ fn show_trial(
     ["first_reading", "last_reading"],
     "isn't one of first_reading and last_reading",
   )
-  upload = tx.one<Upload>(
-    "select * from {access.uploads(member)} where well_id = {well_id} and number = {number}"
-  )
-  measured = error.found(upload).measurements()
+  measured = uploads.find_upload<Upload>(member, edit tx, well_id, number).measurements()
   window = Window { first_reading: ends.first_reading, last_reading: ends.last_reading }
-  line = windows.fit(measured, window) catch refusal {
-    return :rejected(fits.rejection_for(refusal, measured))
-  }
+  fitted = fitting.fit_window(measured, window) catch rejection { return :rejected(rejection) }
 
   var compared = List<Compared>()
   for index, reading in measured.series.readings {
@@ -64,15 +59,10 @@ fn show_trial(
       number: index + 1,
       elapsed_s: reading.elapsed_s,
       drawdown_m: reading.drawdown_m,
-      residual_m: quality.residual(reading, line),
-      u: windows.u_at(reading, measured.distance_m, line),
+      residual_m: quality.residual(reading, fitted.line),
+      u: windows.u_at(reading, measured.distance_m, fitted.line),
     })
   }
 
-  :passed(Trial {
-    line,
-    largest_u: windows.largest_u(measured, window, line),
-    quality: quality.assess(measured, window, line),
-    readings: compared,
-  })
+  :passed(Trial { fitted: Flat(fitted), readings: compared })
 }

@@ -151,17 +151,20 @@ fn list_uploads(
   tx.page<Summary>(access.uploads(member).where("well_id = {well.id}"), "number desc", wanted)
 }
 
+pub fn find_upload<R: Row + Owned>(member: Member, edit tx: Tx, well_id: Int, number: Int) -> R {
+  error.found(
+    tx.one<R>(
+      "select * from {access.uploads(member)} where well_id = {well_id} and number = {number}"
+    )
+  )
+}
+
 data Stored is Row { summary: Summary, series: json.AsText<Series> }
 data Numbered is Json { number: Int, elapsed_s: F64, drawdown_m: F64 }
 data Detail is Json { summary: format.Flat<Summary>, readings: List<Numbered> }
 
 fn show_upload(member: Member, edit tx: Tx, well_id: Int, number: Int) -> Detail {
-  stored = error.found(
-    tx.one<Stored>(
-      "select * from {access.uploads(member)} where well_id = {well_id} and number = {number}"
-    )
-  )
-
+  stored = find_upload<Stored>(member, edit tx, well_id, number)
   var numbered = List<Numbered>()
   for index, Reading { elapsed_s, drawdown_m } in stored.series.value.readings {
     numbered.push(Numbered { number: index + 1, elapsed_s, drawdown_m })
