@@ -4,10 +4,11 @@
 import error
 import json { Json }
 import server/db { Tx }
-import server/http { Reply }
+import server/http
 import server/verbs { Verbs }
 import ./access { Lead, Member }
 import ./fields { Remark }
+import ./outcome { Outcome }
 import ./quality { Warning }
 import ./well_state { Adoption, Locked, Sender, Target }
 import ./wells { Well }
@@ -24,30 +25,19 @@ data ReasonNeeded is Json {
   warnings: List<Warning>,
 }
 
-type Outcome = adopted(Well) | refused(ReasonNeeded)
-
-Outcome is Reply {
-  fn respond(take self) -> http.Response {
-    match take self {
-      :adopted(well) => http.json(200, json.encode(well))
-      :refused(needed) => http.json(409, json.encode(needed))
-    }
-  }
-}
-
 // Makes a change that adopts the target's fit, and replies with the well or asks for a reason.
 fn change_adoption(
   lead: Lead,
   edit tx: Tx,
   target: Target,
   edit_rows: pure fn(edit Locked, Target, Sender) fails ReasonNeeded | error.Error,
-) -> Outcome {
+) -> Outcome<Well, ReasonNeeded> {
   sender = Sender { member: lead.member }
   well_state.change(edit tx, sender, target, edit_rows) catch ReasonNeeded(needed) {
-    return :refused(needed)
+    return :conflict(needed)
   }
 
-  :adopted(wells.find_well(lead.member, edit tx, target.well_id))
+  :ok(wells.find_well(lead.member, edit tx, target.well_id))
 }
 
 // Fails unless this member may adopt the locked fit with this reason.
@@ -66,7 +56,7 @@ fn check_adoptable(locked: Locked, by: Member, reason: Text?) {
 
 data Choice is Json { fit_id: Int, reason: Remark? }
 
-fn adopt(lead: Lead, edit tx: Tx, well_id: Int, choice: Choice) -> Outcome {
+fn adopt(lead: Lead, edit tx: Tx, well_id: Int, choice: Choice) -> Outcome<Well, ReasonNeeded> {
   change_adoption(
     lead,
     edit tx,
@@ -112,7 +102,7 @@ fn withdraw(lead: Lead, edit tx: Tx, well_id: Int) {
 
 // ## Restoring
 
-fn restore(lead: Lead, edit tx: Tx, well_id: Int) -> Outcome {
+fn restore(lead: Lead, edit tx: Tx, well_id: Int) -> Outcome<Well, ReasonNeeded> {
   previous = well_state.find_standing(lead.member, edit tx, well_id).previous
     else fail error.conflict("the well has no previous adoption", code: "no_previous_adoption")
 

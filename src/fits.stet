@@ -5,12 +5,13 @@ import json { Json }
 import sql { Row }
 import server/db { Page, Tx }
 import server/db_group
-import server/http { Created, Reply, Request }
+import server/http { Request }
 import server/row_ids { Id }
 import server/verbs { Verbs }
 import ./access { Fits, Member, Qualities, Uploads, Wells }
 import ./fields { Paging }
 import ./fitting { Rejection }
+import ./outcome { Outcome }
 import ./quality { Quality }
 import ./well_state { Locked, Sender, Target }
 import ./windows { Window }
@@ -81,18 +82,7 @@ pub fn find_fit(member: Member, edit tx: Tx, fit_id: Int) -> FitView {
 // A correction may renumber the readings, so the analyst says which upload they were looking at.
 data NewFit is Json { upload: Int, first_reading: Int, last_reading: Int }
 
-type Verdict = saved(FitView) | rejected(Rejection)
-
-Verdict is Reply {
-  fn respond(take self) -> http.Response {
-    match take self {
-      :saved(view) => Created(view).respond()
-      :rejected(rejection) => rejection.response()
-    }
-  }
-}
-
-fn add_fit(member: Member, edit tx: Tx, well_id: Int, new: NewFit) -> Verdict {
+fn add_fit(member: Member, edit tx: Tx, well_id: Int, new: NewFit) -> Outcome<FitView, Rejection> {
   fit_id = db_group.next_id(edit tx, "fit (id)")
   window = Window { first_reading: new.first_reading, last_reading: new.last_reading }
   well_state.change(
@@ -107,7 +97,7 @@ fn add_fit(member: Member, edit tx: Tx, well_id: Int, new: NewFit) -> Verdict {
     return :rejected(rejection)
   }
 
-  :saved(find_fit(member, edit tx, fit_id))
+  :created(find_fit(member, edit tx, fit_id))
 }
 
 fn save_window(edit locked: Locked, target: Target, window: Window, analyst: Str) {

@@ -1,7 +1,6 @@
 // What an analyst is told about a window. Trying it and saving it both get that from `fit_window`,
 // so they always agree.
 import json { Json }
-import server/http
 import ./jacob { Line }
 import ./quality { Quality }
 import ./readings { Measurements }
@@ -31,8 +30,6 @@ pub data Rejection is Json {
   trial: Line? = none,
   earliest_kept: NamedWindow?? = none,
 }
-
-pub fn Rejection.response(self) -> http.Response { http.json(422, json.encode(self)) }
 
 fn rejection_for(refusal: Refusal, measured: Measurements) -> Rejection {
   match refusal {

@@ -2,11 +2,12 @@
 import format { Flat }
 import json { Json }
 import server/db { Tx }
-import server/http { Reply, Request }
+import server/http { Request }
 import server/verbs { Verbs }
 import ./access { Member }
 import ./fields
 import ./fitting { Fitted, Rejection }
+import ./outcome { Outcome }
 import ./quality
 import ./uploads
 import ./well_state { Upload }
@@ -25,17 +26,6 @@ data Compared is Json { number: Int, elapsed_s: F64, drawdown_m: F64, residual_m
 // `readings` has all of the upload's, and not just the window's.
 data Trial is Json { fitted: Flat<Fitted>, readings: List<Compared> }
 
-type Verdict = passed(Trial) | rejected(Rejection)
-
-Verdict is Reply {
-  fn respond(take self) -> http.Response {
-    match take self {
-      :passed(trial) => http.json(200, json.encode(trial))
-      :rejected(rejection) => rejection.response()
-    }
-  }
-}
-
 fn show_trial(
   member: Member,
   edit tx: Tx,
@@ -43,7 +33,7 @@ fn show_trial(
   well_id: Int,
   number: Int,
   ends: Ends,
-) -> Verdict {
+) -> Outcome<Trial, Rejection> {
   fields.allow_only(
     request,
     ["first_reading", "last_reading"],
@@ -64,5 +54,5 @@ fn show_trial(
     })
   }
 
-  :passed(Trial { fitted: Flat(fitted), readings: compared })
+  :ok(Trial { fitted: Flat(fitted), readings: compared })
 }

@@ -4,10 +4,11 @@ import format
 import json { Json }
 import sql { Row }
 import server/db { Page, Tx }
-import server/http { Created, Reply, Request }
+import server/http { Request }
 import server/verbs { Verbs }
 import ./access { Member }
 import ./fields { Paging }
+import ./outcome { Outcome }
 import ./readings { Measurements, Metres, NewRate, Reading, Series }
 import ./well_state { Locked, Sender, Target, Upload }
 import ./wells { Well }
@@ -39,19 +40,12 @@ data Conflict {
 
 Conflict is Json { writes_null = true }
 
-type Outcome = saved(Well) | unchanged(Well) | refused(Conflict)
-
-Outcome is Reply {
-  fn respond(take self) -> http.Response {
-    match take self {
-      :saved(well) => Created(well).respond()
-      :unchanged(well) => http.json(200, json.encode(well))
-      :refused(conflict) => http.json(409, json.encode(conflict))
-    }
-  }
-}
-
-fn add_upload(member: Member, edit tx: Tx, well_id: Int, new: NewUpload) -> Outcome {
+fn add_upload(
+  member: Member,
+  edit tx: Tx,
+  well_id: Int,
+  new: NewUpload,
+) -> Outcome<Well, Conflict> {
   series = Series.of(new.readings)
     else fail error.bad_request("two readings have the same elapsed time", code: "repeated_time")
 
@@ -70,12 +64,12 @@ fn add_upload(member: Member, edit tx: Tx, well_id: Int, new: NewUpload) -> Outc
 
     accept_or_refuse(edit locked, target, by, sent)
   }) catch Conflict(conflict) {
-    return :refused(conflict)
+    return :conflict(conflict)
   }
 
   match accepted {
-    :repeat => :unchanged(well)
-    :new => :saved(wells.find_well(member, edit tx, well_id))
+    :repeat => :ok(well)
+    :new => :created(wells.find_well(member, edit tx, well_id))
   }
 }
 
