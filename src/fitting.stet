@@ -24,12 +24,14 @@ pub fn fit_window(measured: Measurements, window: Window) -> Fitted {
 pub data NamedWindow is Json { number: Int, elapsed_s: F64, u: F64, last_reading: Int }
 
 // Only a window that's too early has the last two, and its `earliest_kept` may be null.
-pub data Rejection is Json {
+pub data Rejection {
   error: Literal,
   code: Literal,
-  trial: Line? = none,
+  line: Line? = none,
   earliest_kept: NamedWindow?? = none,
 }
+
+pub Rejection is Json { line as "trial" }
 
 fn rejection_for(refusal: Refusal, measured: Measurements) -> Rejection {
   match refusal {
@@ -48,9 +50,9 @@ fn rejection_for(refusal: Refusal, measured: Measurements) -> Rejection {
     :too_early(early) => Rejection {
       error: "the window holds points whose u exceeds 0.01",
       code: "too_early",
-      trial: early.trial,
+      line: early.line,
       earliest_kept: some(
-        early.earliest_kept.map(named => named_window(measured, named, early.trial))
+        early.earliest_kept.map(named => named_window(measured, named, early.line))
       ),
     }
   }

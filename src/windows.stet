@@ -13,8 +13,9 @@ pub data Window is Json, Row { first_reading: Int, last_reading: Int }
 
 pub type Refusal = no_such_reading | too_short | no_line | too_early(TooEarly)
 
-// `earliest_kept` is the window to try instead, if there's one that would be saved.
-pub data TooEarly { trial: Line, earliest_kept: Window? }
+// `line` is the rejected window's. `earliest_kept` is the window to try instead, if there's one
+// that would be saved.
+pub data TooEarly { line: Line, earliest_kept: Window? }
 
 pub fn u_at(reading: Reading, distance: Metres, line: Line) -> F64 {
   distance * distance * line.storativity / (4.0 * line.transmissivity_m2_s * reading.elapsed_s)
@@ -32,17 +33,17 @@ pub fn fit(measured: Measurements, window: Window) -> Line {
   // A window that's too early is refused as such.
   claim if is_run_in(measured, window) and line_of(measured, window) is some(line) {
     if not is_all_late(measured, window, line) {
-      fails Refusal.too_early(early) and early.trial == line
+      fails Refusal.too_early(early) and early.line == line
     }
   }
 
   // The window that's named isn't refused in turn. It starts no sooner than this one, at a point
-  // that's late enough for the trial line, and ends where this one does, at the greatest drawdown,
+  // that's late enough for this one's line, and ends where this one does, at the greatest drawdown,
   // or where the upload does.
   claim if fails Refusal.too_early(early) and early.earliest_kept is some(named) {
     is_accepted(measured, named)
       and named.first_reading >= window.first_reading
-      and is_late(measured, named.first_reading, early.trial)
+      and is_late(measured, named.first_reading, early.line)
       and (named.last_reading == window.last_reading
         or is_peak(measured, named.last_reading)
         or named.last_reading == measured.series.readings.size)
@@ -60,21 +61,22 @@ pub fn fit(measured: Measurements, window: Window) -> Line {
   if not (1 <= first <= all.size and 1 <= last <= all.size) { fail Refusal.no_such_reading }
   if last - first + 1 < min_readings { fail Refusal.too_short }
 
-  trial = trial_line(measured, window) else fail Refusal.no_line
-  if holds_throughout(measured, window, trial) { return trial }
+  line = line_for(measured, window) else fail Refusal.no_line
+  if holds_throughout(measured, window, line) { return line }
 
-  fail Refusal.too_early(TooEarly { trial, earliest_kept: replacement(measured, window, trial) })
+  fail Refusal.too_early(TooEarly { line, earliest_kept: replacement(measured, window, line) })
 }
 
 // The greatest drawdown is usually where the pump stopped, so that end leaves out any recovery. It
 // may also be a spike, and come before the rejected window.
-fn replacement(measured: Measurements, rejected: Window, trial: Line) -> Window? {
+fn replacement(measured: Measurements, rejected: Window, rejected_line: Line) -> Window? {
   all = measured.series.readings
   ends = [rejected.last_reading, peak_reading(measured), all.size]
   for i, last_reading in ends {
     if last_reading - rejected.first_reading + 1 < min_readings { continue }
     if ends[..i].has(last_reading) { continue }
-    if earliest_within(measured, Window { ..rejected, last_reading }, trial) is some(found) {
+    if earliest_within(measured, Window { ..rejected, last_reading }, rejected_line)
+        is some(found) {
       return found
     }
   }
@@ -97,15 +99,16 @@ fn peak_reading(measured: Measurements) -> Int {
   peak + 1
 }
 
-// Returns the longest window that ends where `outer` does, starts late enough for `trial`, and
-// would be saved. To fit each in turn would take minutes on a large upload, so only a start whose
-// sketch passes is fitted. If that fit fails, rounding misled us, and later sketches have to pass
-// by twice the margin. None passes by over 100 log cycles, so at most about 60 starts are fitted.
-fn earliest_within(measured: Measurements, outer: Window, trial: Line) -> Window? {
+// Returns the longest window that ends where `outer` does, starts late enough for `rejected_line`,
+// and would be saved. To fit each in turn would take minutes on a large upload, so only a start
+// whose sketch passes is fitted. If that fit fails, rounding misled us, and later sketches have to
+// pass by twice the margin. None passes by over 100 log cycles, so at most about 60 starts are
+// fitted.
+fn earliest_within(measured: Measurements, outer: Window, rejected_line: Line) -> Window? {
   claim if result is some(found) {
     is_accepted(measured, found)
       and found.first_reading >= outer.first_reading
-      and is_late(measured, found.first_reading, trial)
+      and is_late(measured, found.first_reading, rejected_line)
       and found.last_reading == outer.last_reading
   }
 
@@ -113,11 +116,11 @@ fn earliest_within(measured: Measurements, outer: Window, trial: Line) -> Window
   sketches = jacob.sketch_tails(points)
   var caution = 0.0
   for skipped in 0..=points.size - min_readings {
-    if not holds_at(measured, points[skipped], trial) { continue }
+    if not holds_at(measured, points[skipped], rejected_line) { continue }
     if not seems_to_hold_at(measured, points[skipped], sketches[skipped], caution) { continue }
 
     tried = Window { ..outer, first_reading: outer.first_reading + skipped }
-    if trial_line(measured, tried) is some(line) and holds_throughout(measured, tried, line) {
+    if line_for(measured, tried) is some(line) and holds_throughout(measured, tried, line) {
       return tried
     }
 
@@ -161,7 +164,7 @@ pub fn largest_u(measured: Measurements, window: Window, line: Line) -> F64 {
   u_at(first, r, line)
 }
 
-fn trial_line(measured: Measurements, window: Window) -> Line? {
+fn line_for(measured: Measurements, window: Window) -> Line? {
   jacob.line_through(points_in(measured, window), measured.pumping_rate_m3_s, measured.distance_m)
 }
 

@@ -63,14 +63,14 @@ test "a noisy window is kept just if it starts after 56.25 times t0" (noise: [i8
   })
 
   chosen = window(each(1..=5), 7)
-  trial = trial_line(measured, chosen) else panic("the noise is too small to level the line")
-  late = times.find_where(t => t >= 56.25 * trial.t0_s).map(index => index + 1)
+  line = line_for(measured, chosen) else panic("the noise is too small to level the line")
+  late = times.find_where(t => t >= 56.25 * line.t0_s).map(index => index + 1)
 
   if late is some(number) and number <= chosen.first_reading {
-    expect fit(measured, chosen) == trial
+    expect fit(measured, chosen) == line
   } else {
     expect fit(measured, chosen) fails Refusal.too_early(early)
-      and early.earliest_kept == first_that_works(measured, chosen, trial)
+      and early.earliest_kept == first_that_works(measured, chosen, line)
   }
 }
 
@@ -82,14 +82,14 @@ fn is_saved(measured: Measurements, chosen: Window) -> Bool {
 }
 
 // Sends every window in turn, as a patient analyst would.
-fn first_that_works(measured: Measurements, rejected: Window, trial: Line) -> Window? {
+fn first_that_works(measured: Measurements, rejected: Window, rejected_line: Line) -> Window? {
   all = measured.series.readings
   peak = all.find_last_where(reading => all.all(other => other.drawdown_m <= reading.drawdown_m))
     else panic("there are readings")
 
   for last in [rejected.last_reading, peak + 1, all.size] {
     for first in rejected.first_reading..=last {
-      is_late_enough = all[first - 1].elapsed_s >= 56.25 * trial.t0_s
+      is_late_enough = all[first - 1].elapsed_s >= 56.25 * rejected_line.t0_s
       if is_late_enough and is_saved(measured, window(first, last)) { return window(first, last) }
     }
   }
@@ -166,7 +166,7 @@ fn rejection_of(measured: Measurements, chosen: Window) -> TooEarly? {
 fn expect_first_that_works(measured: Measurements) {
   for chosen in windows_among(measured.series.readings.size) {
     if rejection_of(measured, chosen) is some(early) {
-      expect early.earliest_kept == first_that_works(measured, chosen, early.trial)
+      expect early.earliest_kept == first_that_works(measured, chosen, early.line)
     }
   }
 }
