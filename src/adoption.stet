@@ -57,12 +57,10 @@ fn check_adoptable(locked: Locked, by: Member, reason: Text?) {
 data Choice is Json { fit_id: Int, reason: Remark? }
 
 fn adopt(lead: Lead, edit tx: Tx, well_id: Int, choice: Choice) -> Outcome<Well, ReasonNeeded> {
-  change_adoption(
-    lead,
-    edit tx,
-    Target { well_id, fit_id: choice.fit_id },
-    (locked, target, by) => { adopt_target(edit locked, target, by, choice.reason) },
-  )
+  chosen = Target { well_id, fit_id: choice.fit_id }
+  change_adoption(lead, edit tx, chosen, (locked, target, by) => {
+    adopt_target(edit locked, target, by, choice.reason)
+  })
 }
 
 fn adopt_target(edit locked: Locked, target: Target, by: Sender, reason: Text?) {

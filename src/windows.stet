@@ -75,10 +75,9 @@ fn replacement(measured: Measurements, rejected: Window, rejected_line: Line) ->
   for i, last_reading in ends {
     if last_reading - rejected.first_reading + 1 < min_readings { continue }
     if ends[..i].has(last_reading) { continue }
-    if earliest_within(measured, Window { ..rejected, last_reading }, rejected_line)
-        is some(found) {
-      return found
-    }
+
+    outer = Window { ..rejected, last_reading }
+    if earliest_within(measured, outer, rejected_line) is some(found) { return found }
   }
 
   none
